@@ -1,0 +1,28 @@
+# Notes
+
+## Open questions about the spec
+- **Does a steadier suppressed link replace one that was already brought back?** Here it does,
+  since the spec asks for the steadiest. The cost is a route change between two bad links.
+- **Does the last link stay in use once it stops answering too?** Here it's withdrawn, so a total
+  outage leaves no link in use, and the first link to answer again is used at once.
+- **Should a suppression have a ceiling?** The spec gives none, so there's none. Every doubling of
+  a link's penalty keeps it out for one more half-life.
+
+## Rules that must always hold
+1. While any link answers, the office has one in use. The last link that answers is never
+   withdrawn, whatever its penalty.
+2. A suppressed link stays out until it has cooled, unless only suppressed links answer. Then the
+   steadiest of them is in use, and no other.
+3. A link is suppressed when drops take its penalty above the upper threshold, and released when
+   halving takes it below the lower one.
+4. A link that answers and isn't suppressed is in use, and one that doesn't answer isn't. Each
+   change is announced, once.
+5. A late reply never overrides a newer result.
+6. A hung probe never delays another probe, or a shutdown.
+
+## Other rules
+- A drop is a change from answering to not answering. A long outage is one drop, and a link that
+  has never answered has none. Drops count while a link is suppressed or brought back, too.
+- A penalty that equals a threshold hasn't crossed it.
+- The steadiest link is the one with the lowest penalty. In a tie, the one in use stays, or else
+  the one that was listed first is chosen.
