@@ -4,8 +4,82 @@ import ./link { Link }
 // A link's route is undecided until its first probe has ended.
 pub type Route = undecided | in_use | withdrawn
 
+pub data Change { link: Int, route: Route }
+
+// The routes as they were last announced.
+pub type Routes { announced: List<Route> }
+
+pub fn Routes.new(link_count: Size) -> Routes {
+  Routes { announced: List.filled(link_count, Route.undecided) }
+}
+
+// Brings the routes up to date, and returns the changes in the order to announce them.
+pub fn Routes.update(edit self, links: [Link], now: MonotonicTime) -> List<Change> {
+  require @announced.size == links.size
+  claim are_right(@announced, links, now)
+
+  // The office is never cut off while a link answers.
+  claim if links.any(link => link.answers()) {
+    any i in 0..links.size { @announced[i] is :in_use }
+  }
+
+  // The last link that answers is never withdrawn.
+  claim every change in result {
+    if change.route is :withdrawn and links[change.link].answers() {
+      any other in 0..links.size { other != change.link and links[other].answers() }
+    }
+  }
+
+  // Every change is announced, and nothing else is.
+  claim every i in 0..links.size {
+    if @announced[i] != (old @announced)[i] {
+      any change in result { change.link == i }
+    }
+  }
+
+  claim every change in result {
+    0 <= change.link < links.size
+      and change.route == @announced[change.link]
+      and change.route != (old @announced)[change.link]
+  }
+
+  // Each is announced once. Links are put into use before any is withdrawn, so that whoever applies
+  // the changes one by one isn't left without a route in between.
+  claim every later in 0..result.size {
+    every earlier in 0..later {
+      result[earlier].link != result[later].link
+        and (result[earlier].route is :in_use or result[later].route is not :in_use)
+    }
+  }
+
+  chosen = choose(links, @announced, now)
+  var added = List<Change>(), removed = List<Change>()
+  for link, route in chosen {
+    if route == @announced[link] { continue }
+    if route is :in_use {
+      added.push(Change { link, route })
+    } else {
+      removed.push(Change { link, route })
+    }
+  }
+
+  @announced = chosen
+  added + removed
+}
+
+// How long it is until a suppressed link is released, which may change the routes with no probe.
+pub fn time_to_next_release(links: [Link], now: MonotonicTime) -> Duration {
+  var soonest = forever
+  for link in links {
+    // A suppression includes its last instant.
+    if link.penalty.is_suppressed(now) { soonest = min(soonest, release_time(link) - now + 1us) }
+  }
+
+  soonest
+}
+
 // Returns the route that each link should have now. The `current` routes only break ties.
-pub fn choose(links: [Link], current: [Route], now: MonotonicTime) -> List<Route> {
+fn choose(links: [Link], current: [Route], now: MonotonicTime) -> List<Route> {
   require current.size == links.size
   claim are_right(result, links, now)
 

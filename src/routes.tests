@@ -57,3 +57,34 @@ test "nothing is used if nothing answers" {
   expect used([], now) == []
   expect used([flapped(1, now, false), flapped(3, now, false), Link.new()], now) == []
 }
+
+test "a link's first result is announced, and after that only changes are" {
+  now = Clock.monotonic()
+  var routes = Routes.new(2)
+  expect routes.update([Link.new(), Link.new()], now) == []
+
+  links = [flapped(0, now, false), flapped(0, now)]
+  expect routes.update(links, now)
+    == [Change { link: 1, route: :in_use }, Change { link: 0, route: :withdrawn }]
+  expect routes.update(links, now + 1h) == []
+}
+
+test "a link that was brought back leaves once another has cooled, and returns when it cools" {
+  now = Clock.monotonic()
+  var routes = Routes.new(2)
+  _ = routes.update([flapped(6, now), flapped(3, now, false)], now)
+
+  links = [flapped(6, now), flapped(3, now)]
+  expect routes.update(links, now + 150s)
+    == [Change { link: 1, route: :in_use }, Change { link: 0, route: :withdrawn }]
+  expect routes.update(links, now + 181s) == [Change { link: 0, route: :in_use }]
+}
+
+test "the next release is the soonest one that hasn't happened" {
+  now = Clock.monotonic()
+  links = [flapped(6, now), flapped(3, now), flapped(1, now)]
+  expect time_to_next_release(links, now) == 2m + 1us
+  expect time_to_next_release(links, now + 2m) == 1us
+  expect time_to_next_release(links, now + 150s) == 30s + 1us
+  expect time_to_next_release(links, now + 1h) == forever
+}
