@@ -1,0 +1,58 @@
+// Probes every link at each interval, and records the verdicts on the board. Each probe has a task
+// of its own, so it never waits for another, even an earlier one of the same link.
+import tasks
+import ./board { Board }
+import ./link { Verdict }
+import ./penalty { Period }
+
+// Tries one link. It may take any time, and is canceled when the answer is no longer wanted.
+pub port Prober {
+  probe(name: Str) within forever -> answered | no_answer | not_made(LogLine)
+}
+
+pub data Timing { interval: Period, timeout: Period }
+
+// A probe couldn't be made at all, which says nothing about its link.
+pub data CannotProbe { name: Text, reason: LogLine }
+
+CannotProbe is Shown {
+  fn text(self) -> LogLine { "can't probe {@name}: {@reason}" }
+}
+
+// Runs until it's canceled. A probe that can't be made in the first round fails the call, since the
+// setup is probably wrong. After that it's only logged, and the next round tries again.
+pub fn run(names: [Text], timing: Timing) {
+  first_round = Board.begin_round()
+  _ = tasks.all(
+    () => tasks.each_index(names.size, i => probe(i, names[i], first_round, timing.timeout)),
+    () => tasks.workers(
+      max_tasks: tasks.unlimited,
+      () => if tasks.sleep(timing.interval) is :woke { :ok(Board.begin_round()) } else { :done },
+      round => tasks.each_index(names.size, i => {
+        probe(i, names[i], round, timing.timeout) catch e { Log.line("{e}") }
+      }),
+    ),
+  )
+}
+
+fn probe(position: Int, name: Str, round: Int, timeout: Duration) {
+  // The timer records its own verdict, so a probe that's slow to stop can't hold that up.
+  (reply, _) = tasks.race(
+    () => Prober.probe(name),
+    () => if tasks.sleep(timeout) is :woke { record(position, round, false) },
+  )
+
+  // A probe that was cut short by a shutdown says nothing about its link.
+  if tasks.is_canceled() { return }
+  match reply {
+    :answered => record(position, round, true)
+    :no_answer => record(position, round, false)
+    :not_made(reason) => fail CannotProbe { name, reason }
+    :malformed => fail CannotProbe { name, reason: "the probe broke" }
+    :timed_out | :canceled => {}  // The timer has recorded the verdict.
+  }
+}
+
+fn record(position: Int, round: Int, answered: Bool) {
+  Board.record(position, Verdict { probe: round, answered }, Clock.monotonic())
+}

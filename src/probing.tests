@@ -1,0 +1,74 @@
+import sim
+import system { FakeLog }
+import ./board { Links }
+import ./fake_links { Counter, FakeLinks, Probes }
+import ./penalty { Policy }
+
+const policy = Policy { per_drop: 1000, half_life: 1m, suppress_above: 2000, reuse_below: 750 }
+const timing = Timing { interval: 1s, timeout: 2.5s }
+
+with Probes = Counter {}, Prober = FakeLinks {}, Log = FakeLog.new()
+
+// Probes the links, and returns what the board says of each at 0.75s, 1.75s and so on.
+fn statuses(names: [Text], seconds: Int) -> List<Text> {
+  sim.set_max_delay(0ms)
+  var seen: List<Text> = List.filled(names.size, "")
+  with Board = Links.new(names.size, policy) {
+    _ = tasks.all(
+      () => for second in 0..seconds {
+        _ = tasks.sleep(if second == 0 { 750ms } else { 1s })
+        for i, link in Board.read_links() {
+          seen[i].add(match link.status {
+            :unknown => "?"
+            :answering => "u"
+            :silent => "d"
+          })
+        }
+      },
+      () => tasks.limit_waits(1s * seconds - 100ms, () => run(names, timing)),
+    )
+  }
+
+  seen
+}
+
+test "each link is probed at every interval" {
+  expect statuses(["uddu", "du"], 5) == ["udduu", "duuuu"]
+}
+
+test "a silent link times out, and is tried again" { expect statuses(["uhhhhu"], 7) == ["uuudduu"] }
+
+test "a hung probe delays neither another link nor its own link's next probe" {
+  expect statuses(["h", "udud", "hu"], 4) == ["??dd", "udud", "?uuu"]
+  expect Probes.count("h") == 4
+}
+
+test "a slow reply counts if nothing newer has come" { expect statuses(["U"], 3) == ["?uu"] }
+
+test "a late reply doesn't override a newer result" {
+  expect statuses(["Udh", "Duh"], 4) == ["?ddd", "?uuu"]
+}
+
+test "a probe that can't be stopped still times out, and its reply is ignored" {
+  expect statuses(["L"], 6) == ["??dddd"]
+}
+
+test "a probe that can't be made leaves its link as it was" {
+  expect statuses(["u!!!!d"], 6) == ["uuuuud"]
+  expect Log.lines.size == 4 and Log.lines[0].ends_with("no more processes")
+}
+
+test "a first probe that can't be made fails the run, even while another hangs" {
+  expect statuses(["h", "!u"], 5) fails CannotProbe { name: "!u", .. }
+}
+
+test "stopping ends hung probes at once, and isn't a drop" {
+  sim.set_max_delay(0ms)
+  start = Clock.monotonic()
+  with Board = Links.new(1, policy) {
+    tasks.limit_waits(2.5s, () => run(["uh"], timing))
+    expect Board.read_links()[0].answers()
+  }
+
+  expect Clock.monotonic() - start == 2.5s
+}
