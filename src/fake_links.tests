@@ -1,4 +1,5 @@
 // Plays the links for tests, in simulated time.
+import sim
 import tasks
 import ./probing { Prober }
 
@@ -32,6 +33,7 @@ pub data FakeLinks {}
 
 pub FakeLinks is Prober {
   fn probe(self, name: Str) -> Prober.probe {
+    if sim.should_fail("probe") { return :not_made("no more processes") }
     match Probes.next(name) {
       :answers => :answered
       :refuses => :no_answer

@@ -137,3 +137,19 @@ test "links that flap together are routed as a model of the spec says" (timeline
     for edit link in model { link.wait_half_a_second() }
   }
 }
+
+test "with lost and late replies, a dead link is never used and nothing is announced twice" {
+  names: List<Text> = ["u", "udhuU", "dh"]
+  var actions = Map<Text, Text>()
+  simulate(() => tasks.limit_waits(8.75s, () => run(names, policy, timing, text => {
+    for line in text.lines() {
+      [_, action, name, ..] = line.words().list() else panic("a line has five fields")
+      expect actions.get(name) != action
+      expect (action, name) != ("use", "dh")
+      actions[name] = action
+    }
+  }))) catch probing.CannotProbe(_) {
+    // A probe that can't be made ends the run, but only in the first round.
+    expect Probes.count("u") <= 1
+  }
+}

@@ -1,0 +1,59 @@
+#!/bin/sh
+# Tests that the built program, $PROGRAM, keeps working and stops cleanly while things are stuck.
+# It runs in an empty folder.
+set -eu
+
+# wait_for TEST...: waits up to thirty seconds for the test to pass.
+wait_for() {
+  for _ in $(seq 600); do
+    if "$@"; then return; fi
+    sleep 0.05
+  done
+  echo "still not true: $*"
+  exit 1
+}
+
+cat > probe <<'END'
+#!/bin/sh
+echo $$ >> "$1.pids"
+[ "$1" = good ] || exec sleep 120
+END
+chmod +x probe
+
+start() {
+  "$PROGRAM" --probe ./probe --half-life 1m --suppress 1500 --reuse 750 "$@" &
+  damper=$!
+}
+
+# A shutdown that's held up ends by the signal after five seconds, and then `wait` fails.
+stop() {
+  kill -TERM $damper
+  wait $damper
+}
+
+was_probed() { [ -e "$1.pids" ] && [ "$(wc -l < "$1.pids")" -ge "$2" ]; }
+none_running() {
+  for pid in $(cat ./*.pids); do
+    if kill -0 "$pid" 2> /dev/null; then return 1; fi
+  done
+}
+
+trap 'kill $damper 2> /dev/null || true' EXIT
+
+# A hundred hung probes don't hold up the link that's listed last, and none outlives the program.
+start --interval 1h --timeout 1h $(seq -f hung%g 100) good > out
+wait_for grep -q 'use good answering' out
+wait_for was_probed hung100 1
+stop
+wait_for none_running
+[ "$(wc -l < out)" -eq 1 ]
+
+# Probes go on, and a signal still works, while the output is a full pipe that nobody reads.
+rm ./*.pids
+mkfifo pipe
+exec 3<> pipe
+timeout 1 cat /dev/zero >&3 || true
+start --interval 50ms good > pipe
+wait_for was_probed good 10
+stop
+trap - EXIT
