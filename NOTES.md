@@ -26,3 +26,14 @@
 - A penalty that equals a threshold hasn't crossed it.
 - The steadiest link is the one with the lowest penalty. In a tie, the one in use stays, or else
   the one that was listed first is chosen.
+- One failed or timed-out probe is enough for a drop. Any exit code but 0, or death by a signal, is
+  a failure. An old probe's timeout isn't a drop if a newer probe has answered.
+- After the first round, a probe that can't be started is logged on standard error and leaves its
+  link as it was, since it says nothing about the link.
+- A probe's standard output is discarded, and its standard error is passed on.
+- If the reader of the announcements falls behind, it next hears how the routes stand by then, and
+  not every change in between. Penalties still count every drop.
+- Penalties aren't saved, so a restart forgets them.
+- A link's name is one printable word that doesn't begin with - or +, and may be listed only once.
+- Penalties and thresholds are whole numbers from 1, the lower threshold is below the upper one, and
+  durations are above 0.
