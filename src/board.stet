@@ -2,21 +2,58 @@
 import tasks
 import ./link { Link, Verdict }
 import ./penalty { Policy }
+import ./running { Limit, Running }
 
 const status_changed = tasks.Notify.new()
+const probes_changed = tasks.Notify.new()  // Each link has a key that's derived from this one.
 
-pub shared port Board = Links { begin_round, record, read_links, has_news }
+pub shared port Board = Links {
+  begin_round,
+  begin_probe,
+  is_displaced,
+  has_room,
+  end_probe,
+  record,
+  read_links,
+  has_news,
+}
 
-pub type Links { policy: Policy, links: List<Link>, rounds: Int = 0, is_unread: Bool = false }
+pub type Links {
+  policy: Policy,
+  links: List<Link>,
+  running: List<Running>,
+  rounds: Int = 0,
+  is_unread: Bool = false,
+}
 
-pub fn Links.new(count: Size, policy: Policy) -> Links {
-  Links { policy, links: List.filled(count, Link.new()) }
+pub fn Links.new(count: Size, policy: Policy, probes_per_link: Limit) -> Links {
+  Links {
+    policy,
+    links: List.filled(count, Link.new()),
+    running: List.filled(count, Running.new(probes_per_link)),
+  }
 }
 
 // Returns the number for a new round of probes.
 fn Links.begin_round(edit self) -> Int {
   @rounds += 1
   @rounds
+}
+
+fn Links.begin_probe(edit self, position: Int, probe: Int) {
+  @running[position].begin(probe, @links[position].newest_probe)
+  probes_changed.derive(position).wake_all()
+}
+
+fn Links.is_displaced(self, position: Int, probe: Int) -> Bool {
+  @running[position].displaced.has(probe)
+}
+
+fn Links.has_room(self, position: Int) -> Bool { @running[position].displaced.is_empty() }
+
+fn Links.end_probe(edit self, position: Int, probe: Int) {
+  @running[position].end(probe)
+  probes_changed.derive(position).wake_all()
 }
 
 fn Links.record(edit self, position: Int, verdict: Verdict, now: MonotonicTime) {
@@ -39,4 +76,15 @@ fn Links.has_news(self) -> Bool { @is_unread }
 // Waits until a status has changed since the links were last read, or until the time is up.
 pub fn wait_for_news(timeout: Duration) {
   _ = status_changed.wait_until(timeout, () => Board.has_news())
+}
+
+// Waits until a newer probe has taken this one's place. Returns false if the time is up first, or
+// the task is canceled.
+pub fn wait_until_displaced(position: Int, probe: Int, timeout: Duration) -> Bool {
+  probes_changed.derive(position).wait_until(timeout, () => Board.is_displaced(position, probe))
+}
+
+// Waits until the link's displaced probes have ended, or until the time is up.
+pub fn wait_for_room(position: Int, timeout: Duration) {
+  _ = probes_changed.derive(position).wait_until(timeout, () => Board.has_room(position))
 }

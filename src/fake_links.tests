@@ -4,12 +4,20 @@ import tasks
 import ./probing { Prober }
 
 // What a link does with one probe. `answers_after` and `fails_after` ignore a cancel.
-pub type Act = answers | refuses | hangs | answers_after(Duration) | fails_after(Duration) | breaks
+pub type Act =
+  | answers
+  | refuses
+  | hangs
+  | answers_slowly
+  | answers_after(Duration)
+  | fails_after(Duration)
+  | breaks
 
 // A link's name is its script, with a letter for each probe. The last letter repeats.
 table act_of(letter: u8) -> Act {
   'u'  => :answers
   'd'  => :refuses
+  's'  => :answers_slowly
   'U'  => :answers_after(1.5s)
   'D'  => :fails_after(1.5s)
   'L'  => :answers_after(4.25s)
@@ -17,9 +25,9 @@ table act_of(letter: u8) -> Act {
   else => :hangs
 }
 
-pub shared port Probes = Counter { count, next }
+pub shared port Probes = Counter { count, next, add_hanging, most_hanging }
 
-pub type Counter { pub counts: Map<Text, Int> = Map() }
+pub data Counter { counts: Map<Text, Int> = Map(), hanging: Int = 0, peak: Int = 0 }
 
 fn Counter.count(self, name: Str) -> Int { @counts.get(name) else 0 }
 
@@ -28,6 +36,14 @@ fn Counter.next(edit self, name: Str) -> Act {
   @counts.increment(name)
   act_of(name[position])
 }
+
+fn Counter.add_hanging(edit self, change: Int) {
+  @hanging += change
+  @peak = max(@peak, @hanging)
+}
+
+// The most probes that have hung at one time.
+fn Counter.most_hanging(self) -> Int { @peak }
 
 pub data FakeLinks {}
 
@@ -39,9 +55,12 @@ pub FakeLinks is Prober {
       :refuses => :no_answer
       :breaks => :not_made("no more processes")
       :hangs => {
+        Probes.add_hanging(1)
         _ = tasks.sleep(forever)
+        Probes.add_hanging(-1)
         :canceled
       }
+      :answers_slowly => if tasks.sleep(2.25s) is :woke { :answered } else { :canceled }
       :answers_after(delay) => {
         _ = tasks.uncanceled(forever, () => tasks.sleep(delay))
         :answered

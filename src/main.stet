@@ -46,6 +46,8 @@ fn is_name(text: Str) -> Bool {
 // Long enough for an announcement that's being written to finish.
 const shutdown_grace = 5s
 
+const probes_per_link = 16
+
 fn watch(options: Options) -> u8 {
   policy = Policy {
     per_drop: options.penalty,
@@ -54,7 +56,7 @@ fn watch(options: Options) -> u8 {
     reuse_below: options.reuse,
   }
 
-  timing = Timing { interval: options.interval, timeout: options.timeout }
+  timing = Timing { interval: options.interval, timeout: options.timeout, probes_per_link }
   with Prober = ProbeProgram { program: options.probe } {
     monitor.run(options.links, policy, timing, lines => io.write_stdout(lines)) catch e {
       return match e {

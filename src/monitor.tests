@@ -5,7 +5,7 @@ import ./probing { Timing }
 
 // Two drops close together suppress a link, for about 13s.
 const policy = Policy { per_drop: 1000, half_life: 10s, suppress_above: 1500, reuse_below: 750 }
-const timing = Timing { interval: 1s, timeout: 2.5s }
+const timing = Timing { interval: 1s, timeout: 2.5s, probes_per_link: 3 }
 
 with Probes = Counter {}, probing.Prober = FakeLinks {}
 

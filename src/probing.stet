@@ -1,16 +1,22 @@
 // Probes every link at each interval, and records the verdicts on the board. Each probe has a task
-// of its own, so it never waits for another, even an earlier one of the same link.
+// of its own, so it never waits for another, even an earlier one of the same link. If a link has
+// too many running, a new one displaces an earlier one.
 import tasks
 import ./board { Board }
 import ./link { Verdict }
 import ./penalty { Period }
+import ./running { Limit }
 
 // Tries one link. It may take any time, and is canceled when the answer is no longer wanted.
 pub port Prober {
   probe(name: Str) within forever -> answered | no_answer | not_made(LogLine)
 }
 
-pub data Timing { interval: Period, timeout: Period }
+// A displaced probe closes its files as soon as its task runs, and the new one needs them. This
+// limit keeps one that's slow to stop from holding up the new one.
+const handover_limit = 10ms
+
+pub data Timing { interval: Period, timeout: Period, probes_per_link: Limit }
 
 // A probe couldn't be made at all, which says nothing about its link.
 pub data CannotProbe { name: Text, reason: LogLine }
@@ -36,11 +42,10 @@ pub fn run(names: [Text], timing: Timing) {
 }
 
 fn probe(position: Int, name: Str, round: Int, timeout: Duration) {
-  // The timer records its own verdict, so a probe that's slow to stop can't hold that up.
-  (reply, _) = tasks.race(
-    () => Prober.probe(name),
-    () => if tasks.sleep(timeout) is :woke { record(position, round, false) },
-  )
+  Board.begin_probe(position, round)
+  board.wait_for_room(position, handover_limit)
+  (reply, _) = tasks.race(() => Prober.probe(name), () => time_out(position, round, timeout))
+  Board.end_probe(position, round)
 
   // A probe that was cut short by a shutdown says nothing about its link.
   if tasks.is_canceled() { return }
@@ -49,8 +54,15 @@ fn probe(position: Int, name: Str, round: Int, timeout: Duration) {
     :no_answer => record(position, round, false)
     :not_made(reason) => fail CannotProbe { name, reason }
     :malformed => fail CannotProbe { name, reason: "the probe broke" }
-    :timed_out | :canceled => {}  // The timer has recorded the verdict.
+    :timed_out | :canceled => {}  // It timed out, which is recorded, or it was displaced.
   }
+}
+
+// Returns when the probe should be stopped. It records a timeout itself, so a probe that's slow to
+// stop can't hold that up. A displaced probe wasn't given its time, so it has no verdict.
+fn time_out(position: Int, round: Int, timeout: Duration) {
+  is_displaced = board.wait_until_displaced(position, round, timeout)
+  if not is_displaced and not tasks.is_canceled() { record(position, round, false) }
 }
 
 fn record(position: Int, round: Int, answered: Bool) {

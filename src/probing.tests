@@ -5,15 +5,18 @@ import ./fake_links { Counter, FakeLinks, Probes }
 import ./penalty { Policy }
 
 const policy = Policy { per_drop: 1000, half_life: 1m, suppress_above: 2000, reuse_below: 750 }
-const timing = Timing { interval: 1s, timeout: 2.5s }
+const timing = Timing { interval: 1s, timeout: 2.5s, probes_per_link: 3 }
+
+// A link that hangs would have eleven probes running, but there's only room for two.
+const crowded = Timing { interval: 1s, timeout: 10.5s, probes_per_link: 2 }
 
 with Probes = Counter {}, Prober = FakeLinks {}, Log = FakeLog.new()
 
 // Probes the links, and returns what the board says of each at 0.75s, 1.75s and so on.
-fn statuses(names: [Text], seconds: Int) -> List<Text> {
+fn statuses(names: [Text], seconds: Int, pace: Timing = timing) -> List<Text> {
   sim.set_max_delay(0ms)
   var seen: List<Text> = List.filled(names.size, "")
-  with Board = Links.new(names.size, policy) {
+  with Board = Links.new(names.size, policy, pace.probes_per_link) {
     _ = tasks.all(
       () => for second in 0..seconds {
         _ = tasks.sleep(if second == 0 { 750ms } else { 1s })
@@ -25,7 +28,7 @@ fn statuses(names: [Text], seconds: Int) -> List<Text> {
           })
         }
       },
-      () => tasks.limit_waits(1s * seconds - 100ms, () => run(names, timing)),
+      () => tasks.limit_waits(1s * seconds - 100ms, () => run(names, pace)),
     )
   }
 
@@ -41,6 +44,30 @@ test "a silent link times out, and is tried again" { expect statuses(["uhhhhu"],
 test "a hung probe delays neither another link nor its own link's next probe" {
   expect statuses(["h", "udud", "hu"], 4) == ["??dd", "udud", "?uuu"]
   expect Probes.count("h") == 4
+}
+
+test "hung probes don't pile up, and each new one still starts on time" {
+  expect statuses(["h", "udud"], 30, crowded)[1].starts_with("udud")
+  expect Probes.count("h") == 30 and Probes.most_hanging() == 2
+}
+
+test "a link at its limit of probes times out no sooner and no later" {
+  expect statuses(["uh"], 13, crowded) == ["uuuuuuuuuuudd"]
+
+  // The first probe is still hanging when the third begins its wait.
+  expect statuses(["huh"], 14, crowded) == ["?uuuuuuuuuuudd"]
+}
+
+test "a link at its limit of probes is heard as soon as it answers" {
+  expect statuses(["hhhhhu"], 7, crowded) == ["?????uu"]
+}
+
+test "a link whose every reply is slow is heard, though most of its probes are displaced" {
+  expect statuses(["s"], 20, crowded) == ["??uuuuuuuuuuuuuuuuuu"]
+}
+
+test "a displaced probe that can't be stopped doesn't hold up the next one" {
+  expect statuses(["LLd"], 3, crowded) == ["??d"]
 }
 
 test "a slow reply counts if nothing newer has come" { expect statuses(["U"], 3) == ["?uu"] }
@@ -65,7 +92,7 @@ test "a first probe that can't be made fails the run, even while another hangs" 
 test "stopping ends hung probes at once, and isn't a drop" {
   sim.set_max_delay(0ms)
   start = Clock.monotonic()
-  with Board = Links.new(1, policy) {
+  with Board = Links.new(1, policy, timing.probes_per_link) {
     tasks.limit_waits(2.5s, () => run(["uh"], timing))
     expect Board.read_links()[0].answers()
   }
