@@ -5,6 +5,7 @@ import cli
 import io
 import sockets
 import tasks
+import unix { Process }
 import ./monitor
 import ./penalty { Period, Points, Policy }
 import ./probe_program { ProbeProgram }
@@ -46,9 +47,13 @@ fn is_name(text: Str) -> Bool {
 // Long enough for an announcement that's being written to finish.
 const shutdown_grace = 5s
 
-const probes_per_link = 16
+fn open_file_limit() -> Size {
+  // A system that has no such limit may not answer.
+  :ok(soft, _) = Process.resource_limit(:files) else return Size.largest()
+  soft.clamp(0, Size.largest())
+}
 
-fn watch(options: Options) -> u8 {
+fn watch(options: Options, timing: Timing) -> u8 {
   policy = Policy {
     per_drop: options.penalty,
     half_life: options.half_life,
@@ -56,7 +61,6 @@ fn watch(options: Options) -> u8 {
     reuse_below: options.reuse,
   }
 
-  timing = Timing { interval: options.interval, timeout: options.timeout, probes_per_link }
   with Prober = ProbeProgram { program: options.probe } {
     monitor.run(options.links, policy, timing, lines => io.write_stdout(lines)) catch e {
       return match e {
@@ -76,7 +80,17 @@ fn main() -> u8 {
     return cli.report(cli.invalid("flapdamp", "a link is listed twice"))
   }
 
+  Options { interval, timeout, .. } = options
+  probes_per_link = probe_program.probes_per_link(
+    open_file_limit(),
+    options.links.size,
+    interval,
+    timeout,
+  ) else return io.report(2, "flapdamp: the limit on open files is too low for this many links")
+  timing = Timing { interval, timeout, probes_per_link }
+
   // A signal is the normal way to stop, so it exits with 0. The routes stay as they were announced.
-  (exit_code, _) = sockets.until_signal([:int, :term, :hup], shutdown_grace, () => watch(options))
+  (exit_code, _) =
+    sockets.until_signal([:int, :term, :hup], shutdown_grace, () => watch(options, timing))
   exit_code
 }

@@ -1,7 +1,42 @@
 // Makes a probe by running the administrator's program, with the link's name as its one argument.
 import cli
 import exec
+import ./penalty { Period }
 import ./probing { Prober }
+import ./running { Limit }
+
+// Measured: a probe holds three open files, and one more as it starts. The rest of the program
+// holds about ten, and may have inherited a few.
+const files_per_probe = 4
+const reserved_files = 16
+
+// However many files there are, each probe also takes processes and memory.
+const max_probes_per_link = 16
+
+// Shares the open files out equally, so that links that hang can't use up another link's. Returns
+// none if there are too few.
+pub fn probes_per_link(
+  open_files: Size,
+  link_count: Size,
+  interval: Period,
+  timeout: Period,
+) -> Limit? {
+  require link_count > 0
+
+  // There are files for all the probes, even if every link hangs. A link only has one at a time if
+  // each times out before the next begins.
+  claim if result is some(limit) {
+    limit <= 16 and 16 + 4 * link_count * (if timeout < interval { 1 } else { limit }) <= open_files
+  }
+
+  // It's only refused if the fewest probes that would do don't fit.
+  claim (result is none)
+    == (open_files < 16 + 4 * link_count * (if timeout < interval { 1 } else { 2 }))
+
+  share = (open_files - reserved_files) / files_per_probe / link_count
+  if share == 1 and timeout < interval { return 2 }
+  Limit.of(min(share, max_probes_per_link))
+}
 
 pub data ProbeProgram { program: cli.Setting }
 
