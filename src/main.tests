@@ -105,6 +105,16 @@ test "a probe program that can't be run stops it, and withdraws nothing" {
   })
 }
 
+test "a first probe that's stopped as it starts doesn't stop the program" {
+  with_tool(() => {
+    play("fiber", answers)
+    Exec.spawn.answer_next(:canceled)
+    tool = start("fiber")
+    wait(6s)
+    expect heard(tool) == ["use fiber answering"] and tool.stderr() == ""
+  })
+}
+
 fn expect_refused(arguments: Str, message: Str) {
   result = run_command("--probe check {arguments}")
   expect result.exit_code == 2 and result.stdout == "" and result.stderr.contains(message)

@@ -52,6 +52,7 @@ pub ProbeProgram is Prober {
     child = match exec.start("{@program.setting()} {exec.any_argument(name)}", options) {
       :started(started) => started
       :not_runnable => return :not_made("{@program.text()} isn't a program")
+      :failed(:canceled) => return :canceled  // It timed out, or was displaced, as it started.
       :failed(cause) => return :not_made("{@program.text()} didn't start: {cause}")
     }
 
