@@ -6,6 +6,7 @@ import io
 import sockets
 import tasks
 import unix { Process }
+import ./messages { Backlog, ErrorStream, Messages, StandardError }
 import ./monitor
 import ./penalty { Period, Points, Policy }
 import ./probe_program { ProbeProgram }
@@ -53,7 +54,16 @@ fn open_file_limit() -> Size {
   soft.clamp(0, Size.largest())
 }
 
+fn report(exit_code: u8, message: LogLine) -> u8 {
+  messages.log(message)
+  exit_code
+}
+
 fn watch(options: Options, timing: Timing) -> u8 {
+  // These would block every probe, and a shutdown, while their reader is behind.
+  claim never uses Log
+  claim never uses Stdout except [io.write_stdout]
+
   policy = Policy {
     per_drop: options.penalty,
     half_life: options.half_life,
@@ -64,9 +74,9 @@ fn watch(options: Options, timing: Timing) -> u8 {
   with Prober = ProbeProgram { program: options.probe } {
     monitor.run(options.links, policy, timing, lines => io.write_stdout(lines)) catch e {
       return match e {
-        CannotProbe(problem) => io.report(2, "flapdamp: {problem}")
+        CannotProbe(problem) => report(2, "flapdamp: {problem}")
         io.Error { reason: :canceled, .. } => 0  // A signal came while nobody was reading.
-        io.Error(problem) => io.report(1, "flapdamp: an announcement was lost: {problem}")
+        io.Error(problem) => report(1, "flapdamp: an announcement was lost: {problem}")
       }
     }
   }
@@ -90,7 +100,11 @@ fn main() -> u8 {
   timing = Timing { interval, timeout, probes_per_link }
 
   // A signal is the normal way to stop, so it exits with 0. The routes stay as they were announced.
-  (exit_code, _) =
-    sockets.until_signal([:int, :term, :hup], shutdown_grace, () => watch(options, timing))
-  exit_code
+  with Messages = Backlog.new(), ErrorStream = StandardError.open() {
+    (exit_code, _) = messages.write_during(() => {
+      sockets.until_signal([:int, :term, :hup], shutdown_grace, () => watch(options, timing))
+    })
+
+    exit_code
+  }
 }

@@ -1,13 +1,14 @@
 // A link's name is its script (see fake_links.tests). It's probed once a second, from 0s.
 import sim
 import ./fake_links { Counter, FakeLinks, Probes }
+import ./messages { Backlog, Messages }
 import ./probing { Timing }
 
 // Two drops close together suppress a link, for about 13s.
 const policy = Policy { per_drop: 1000, half_life: 10s, suppress_above: 1500, reuse_below: 750 }
 const timing = Timing { interval: 1s, timeout: 2.5s, probes_per_link: 3 }
 
-with Probes = Counter {}, probing.Prober = FakeLinks {}
+with Probes = Counter {}, probing.Prober = FakeLinks {}, Messages = Backlog.new()
 
 // Returns the announcements, each with the seconds since the start in place of its timestamp.
 fn announcements(names: [Text], duration: Duration, print_time: Duration = 0s) -> List<Text> {

@@ -4,6 +4,7 @@
 import tasks
 import ./board { Board }
 import ./link { Verdict }
+import ./messages
 import ./penalty { Period }
 import ./running { Limit }
 
@@ -35,7 +36,7 @@ pub fn run(names: [Text], timing: Timing) {
       max_tasks: tasks.unlimited,
       () => if tasks.sleep(timing.interval) is :woke { :ok(Board.begin_round()) } else { :done },
       round => tasks.each_index(names.size, i => {
-        probe(i, names[i], round, timing.timeout) catch e { Log.line("{e}") }
+        probe(i, names[i], round, timing.timeout) catch e { messages.log("{e}") }
       }),
     ),
   )

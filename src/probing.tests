@@ -1,7 +1,7 @@
 import sim
-import system { FakeLog }
 import ./board { Links }
 import ./fake_links { Counter, FakeLinks, Probes }
+import ./messages { Backlog, Messages }
 import ./penalty { Policy }
 
 const policy = Policy { per_drop: 1000, half_life: 1m, suppress_above: 2000, reuse_below: 750 }
@@ -10,7 +10,7 @@ const timing = Timing { interval: 1s, timeout: 2.5s, probes_per_link: 3 }
 // A link that hangs would have eleven probes running, but there's only room for two.
 const crowded = Timing { interval: 1s, timeout: 10.5s, probes_per_link: 2 }
 
-with Probes = Counter {}, Prober = FakeLinks {}, Log = FakeLog.new()
+with Probes = Counter {}, Prober = FakeLinks {}, Messages = Backlog.new()
 
 // Probes the links, and returns what the board says of each at 0.75s, 1.75s and so on.
 fn statuses(names: [Text], seconds: Int, pace: Timing = timing) -> List<Text> {
@@ -82,7 +82,7 @@ test "a probe that can't be stopped still times out, and its reply is ignored" {
 
 test "a probe that can't be made leaves its link as it was" {
   expect statuses(["u!!!!d"], 6) == ["uuuuud"]
-  expect Log.lines.size == 4 and Log.lines[0].ends_with("no more processes")
+  expect Messages.unwritten().utf8() == "can't probe \"u!!!!d\": no more processes\n".repeat(4)
 }
 
 test "a first probe that can't be made fails the run, even while another hangs" {

@@ -1,0 +1,75 @@
+#!/bin/sh
+# Tests that the built program, $PROGRAM, keeps working whatever becomes of its standard error.
+# It runs in an empty folder.
+set -eu
+
+# wait_for TEST...: waits up to twenty seconds for the test to pass.
+wait_for() {
+  for _ in $(seq 400); do
+    if "$@"; then return; fi
+    sleep 0.05
+  done
+  echo "still not true: $*"
+  cat out
+  exit 1
+}
+
+# The probe program is the shell, so each link is played by the script of its name. A probe that was
+# a script would fail if it were taken away just after it had started.
+mkdir bin
+ln -s /bin/sh bin/sh
+play() { echo "$2" > new; mv new "$1"; }
+
+start() {
+  play fiber true
+  play lte true
+  : > out
+  "$PROGRAM" --probe bin/sh --half-life 1m --suppress 1500 --reuse 750 --interval 100ms \
+    --timeout 1h fiber lte > out 3<&- &
+  damper=$!
+}
+
+# Takes the probe away for a few rounds, so that something is logged. Then fiber has to be withdrawn
+# when it goes down, and a shutdown has to be prompt.
+check() {
+  wait_for grep -q 'use fiber' out
+  wait_for grep -q 'use lte' out
+  mv bin away
+  sleep 0.5
+  mv away bin
+  play fiber false
+  wait_for grep -q 'withdraw fiber' out
+
+  signaled=$(date +%s%N)
+  kill -TERM $damper
+  wait $damper
+  [ $(($(date +%s%N) - signaled)) -lt 2000000000 ]
+  [ "$(wc -l < out)" -eq 3 ]
+}
+
+trap 'kill $damper 2> /dev/null || true' EXIT
+
+# A file keeps what was written before and after.
+{ echo before >&2; start; check; echo after >&2; } 2> err
+[ "$(head -n 1 err)" = before ]
+[ "$(tail -n 1 err)" = after ]
+grep -q "^can't probe fiber: " err
+
+# A full pipe that nobody reads.
+mkfifo pipe
+exec 3<> pipe
+timeout 1 cat /dev/zero >&3 || true
+start 2> pipe
+check
+
+# A fault in the setup still ends the program, though it can't say why.
+timeout 20 "$PROGRAM" --probe missing/sh --half-life 1m --suppress 2 --reuse 1 a 2> pipe \
+  && code=0 || code=$?
+[ $code -eq 2 ]
+
+# A pipe whose reader has gone.
+start 2> pipe
+wait_for grep -q 'use fiber' out
+exec 3<&-
+check
+trap - EXIT
