@@ -2,7 +2,9 @@
 //
 // Probes the links until it's stopped, and prints which of them to use and which to withdraw.
 import cli
+import exec
 import io
+import net
 import sockets
 import tasks
 import unix { Process }
@@ -59,7 +61,7 @@ fn report(exit_code: u8, message: LogLine) -> u8 {
   exit_code
 }
 
-fn watch(options: Options, timing: Timing) -> u8 {
+fn watch(options: Options, timing: Timing, probe_errors: net.ConnId) -> u8 {
   // These would block every probe, and a shutdown, while their reader is behind.
   claim never uses Log
   claim never uses Stdout except [io.write_stdout]
@@ -71,7 +73,7 @@ fn watch(options: Options, timing: Timing) -> u8 {
     reuse_below: options.reuse,
   }
 
-  with Prober = ProbeProgram { program: options.probe } {
+  with Prober = ProbeProgram { program: options.probe, errors: probe_errors } {
     monitor.run(options.links, policy, timing, lines => io.write_stdout(lines)) catch e {
       return match e {
         CannotProbe(problem) => report(2, "flapdamp: {problem}")
@@ -99,10 +101,20 @@ fn main() -> u8 {
   ) else return io.report(2, "flapdamp: the limit on open files is too low for this many links")
   timing = Timing { interval, timeout, probes_per_link }
 
+  :ok(from_probes, probe_errors) =
+    Exec.pipe() else return io.report(2, "flapdamp: can't make a pipe for the probes")
+
   // A signal is the normal way to stop, so it exits with 0. The routes stay as they were announced.
   with Messages = Backlog.new(), ErrorStream = StandardError.open() {
     (exit_code, _) = messages.write_during(() => {
-      sockets.until_signal([:int, :term, :hup], shutdown_grace, () => watch(options, timing))
+      sockets.until_signal(
+        [:int, :term, :hup],
+        shutdown_grace,
+        () => tasks.cancel_when(
+          () => watch(options, timing, probe_errors.id()),
+          () => messages.collect(from_probes),
+        ),
+      )
     })
 
     exit_code

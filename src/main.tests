@@ -64,6 +64,15 @@ test "an announcement has the time, and the probe's own output is left out" {
   })
 }
 
+test "a probe's standard error is passed on" {
+  with_tool(() => {
+    play("fiber", Script { steps: [:stderr("no route to host\n")], code: 1 })
+    tool = start("fiber")
+    wait(1s)
+    expect tool.stderr() == "no route to host\n"
+  })
+}
+
 test "a signal stops it promptly while probes hang, and withdraws nothing" {
   with_tool(() => {
     play("fiber", answers)

@@ -49,6 +49,18 @@ fn Backlog.mark_written(edit self, count: Size) {
 
 pub fn log(line: LogLine) { Messages.add("{line}\n") }
 
+// Adds what comes from a pipe to the messages, until the task is canceled.
+pub fn collect(pipe: net.Conn) {
+  var chunk = List<u8>()
+  while Net.read(pipe, edit chunk, 64 * 1024) is :ok(_) {
+    Messages.add(chunk)
+    chunk.clear()
+  }
+
+  // A pipe that broke mustn't end the caller's other work.
+  _ = tasks.sleep(forever)
+}
+
 // Runs `work`, and meanwhile writes the messages out. A cancel would stop the writing too, so catch
 // signals inside `work`.
 pub fn write_during<R>(work: fn() -> R) -> R {

@@ -1,6 +1,7 @@
 // Makes a probe by running the administrator's program, with the link's name as its one argument.
 import cli
 import exec
+import net
 import ./penalty { Period }
 import ./probing { Prober }
 import ./running { Limit }
@@ -38,13 +39,17 @@ pub fn probes_per_link(
   Limit.of(min(share, max_probes_per_link))
 }
 
-pub data ProbeProgram { program: cli.Setting }
+// The probes' standard error goes to `errors`. If they shared this program's, and that was blocked,
+// a probe that printed anything would hang, and a link that answers would be withdrawn.
+pub data ProbeProgram { program: cli.Setting, errors: net.ConnId }
 
 pub ProbeProgram is Prober {
   fn probe(self, name: Str) -> Prober.probe {
     options = exec.Start {
       // Standard output is only for announcements, so the program's is discarded.
-      error: :inherit,
+      error: :conn(@errors),
+      // That's the end of a pipe that it can only write to, so it isn't given any input.
+      input_permit: exec.any_input(),
       // Whatever a script started is killed along with it.
       group: :tree(0s),
     }

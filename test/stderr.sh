@@ -21,8 +21,9 @@ ln -s /bin/sh bin/sh
 play() { echo "$2" > new; mv new "$1"; }
 
 start() {
-  play fiber true
-  play lte true
+  # The probes of lte print more than a pipe holds, and have to get through that to answer.
+  play fiber 'echo "hello from fiber" >&2'
+  play lte 'seq 20000 >&2'
   : > out
   "$PROGRAM" --probe bin/sh --half-life 1m --suppress 1500 --reuse 750 --interval 100ms \
     --timeout 1h fiber lte > out 3<&- &
@@ -53,7 +54,9 @@ trap 'kill $damper 2> /dev/null || true' EXIT
 { echo before >&2; start; check; echo after >&2; } 2> err
 [ "$(head -n 1 err)" = before ]
 [ "$(tail -n 1 err)" = after ]
-grep -q "^can't probe fiber: " err
+grep -q "can't probe fiber: " err
+grep -q 'hello from fiber$' err
+grep -q '^20000$' err
 
 # A full pipe that nobody reads.
 mkfifo pipe
