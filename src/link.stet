@@ -13,7 +13,8 @@ pub type Link {
 }
 
 pub fn Link.new() -> Link {
-  claim result.status is :unknown and result.penalty.suppressed_until is none
+  claim result.status is :unknown and result.newest_probe == 0
+  claim result.penalty.suppressed_until is none and result.penalty.points_at_last_drop == 0.0
 
   Link {}
 }
@@ -26,6 +27,11 @@ pub fn Link.record(edit self, verdict: Verdict, policy: Policy, now: MonotonicTi
   } else {
     @newest_probe == verdict.probe
       and @status == if verdict.answered { Status.answering } else { Status.silent }
+  }
+
+  // Every drop is penalized, exactly once.
+  claim if old @status == :answering and @status == :silent {
+    penalty.is_after_drop(@penalty, old @penalty, policy, now)
   }
 
   // Only a drop is penalized, so neither an answer nor a long outage changes the penalty.

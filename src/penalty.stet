@@ -10,15 +10,15 @@ pub data Policy { per_drop: Points, half_life: Period, suppress_above: Points, r
 // A penalty only changes at a drop. Its decay is worked out from there, so that rounding errors
 // don't add up with each probe.
 pub type Penalty {
-  points_at_last_drop: F64 = 0.0,
-  last_drop: MonotonicTime = MonotonicTime.distant_past(),
+  pub readonly points_at_last_drop: F64 = 0.0,
+  pub readonly last_drop: MonotonicTime = MonotonicTime.distant_past(),
   // The last instant of the latest suppression. All penalties decay at the same rate, so of two
   // suppressed links, the one that's released sooner has the lower penalty.
   pub readonly suppressed_until: MonotonicTime? = none,
 }
 
 pub fn Penalty.new() -> Penalty {
-  claim result.suppressed_until is none
+  claim result.suppressed_until is none and result.points_at_last_drop == 0.0
 
   Penalty {}
 }
@@ -33,14 +33,11 @@ pub fn Penalty.is_suppressed(self, now: MonotonicTime) -> Bool {
 }
 
 pub fn Penalty.add_drop(edit self, policy: Policy, now: MonotonicTime) {
-  // Only a penalty above the upper threshold begins a suppression, and it always does.
-  claim @is_suppressed(now)
-    == ((old self).is_suppressed(now) or @points_at_last_drop > F64(policy.suppress_above))
+  claim is_after_drop(self, old self, policy, now)
 
-  // Dropping again never gets a link released sooner.
-  claim if (old @suppressed_until) is some(before) {
-    @suppressed_until is some(after) and after >= before
-  }
+  // A drop is never free, however long ago the last one was. (That decay never takes a penalty
+  // below 0 is only tested, since the prover can't follow `exp2`.)
+  claim if (old self).points(policy, now) >= 0.0 { @points_at_last_drop >= F64(policy.per_drop) }
 
   @points_at_last_drop = @points(policy, now) + F64(policy.per_drop)
   @last_drop = now
@@ -57,4 +54,29 @@ fn time_to_cool(points: F64, policy: Policy) -> Duration {
 
   // A time that doesn't fit in a Duration is tens of thousands of years.
   Duration.from_float_seconds(half_lives * policy.half_life.float_seconds()) else forever
+}
+
+// The spec's rules for a drop at `now`.
+pub spec fn is_after_drop(
+  after: Penalty,
+  before: Penalty,
+  policy: Policy,
+  now: MonotonicTime,
+) -> Bool {
+  // It adds to what's left of the penalty, and the sum decays from now.
+  adds = identical(after.points_at_last_drop, before.points(policy, now) + F64(policy.per_drop))
+    and after.last_drop == now
+
+  // Only a penalty above the upper threshold begins a suppression, and it always does.
+  suppresses = lasts_until(after, now)
+    == (lasts_until(before, now) or after.points_at_last_drop > F64(policy.suppress_above))
+
+  // Dropping again never gets a link released sooner.
+  keeps_out = if before.suppressed_until is some(end) { lasts_until(after, end) } else { true }
+
+  adds and suppresses and keeps_out
+}
+
+spec fn lasts_until(penalty: Penalty, time: MonotonicTime) -> Bool {
+  penalty.suppressed_until is some(end) and time <= end
 }

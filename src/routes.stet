@@ -10,6 +10,9 @@ pub data Change { link: Int, route: Route }
 pub type Routes { announced: List<Route> }
 
 pub fn Routes.new(link_count: Size) -> Routes {
+  claim result.announced.size == link_count
+    and every route in result.announced { route is :undecided }
+
   Routes { announced: List.filled(link_count, Route.undecided) }
 }
 
@@ -19,14 +22,14 @@ pub fn Routes.update(edit self, links: [Link], now: MonotonicTime) -> List<Chang
   claim are_right(@announced, links, now)
 
   // The office is never cut off while a link answers.
-  claim if links.any(link => link.answers()) {
+  claim if links.any(link => link.status is :answering) {
     any i in 0..links.size { @announced[i] is :in_use }
   }
 
   // The last link that answers is never withdrawn.
   claim every change in result {
-    if change.route is :withdrawn and links[change.link].answers() {
-      any other in 0..links.size { other != change.link and links[other].answers() }
+    if change.route is :withdrawn and links[change.link].status is :answering {
+      any other in 0..links.size { other != change.link and links[other].status is :answering }
     }
   }
 
@@ -69,6 +72,18 @@ pub fn Routes.update(edit self, links: [Link], now: MonotonicTime) -> List<Chang
 
 // How long it is until a suppressed link is released, which may change the routes with no probe.
 pub fn time_to_next_release(links: [Link], now: MonotonicTime) -> Duration {
+  // Sleeping for this long misses no release, and ends just at one.
+  claim result > 0s
+  claim every link in links {
+    if is_suppressed(link, now) and link.penalty.suppressed_until is some(end) {
+      result <= end - now + 1us
+    }
+  }
+
+  claim result == forever or any link in links {
+    link.penalty.suppressed_until is some(end) and result == end - now + 1us
+  }
+
   var soonest = forever
   for link in links {
     // A suppression includes its last instant.
@@ -84,7 +99,7 @@ fn choose(links: [Link], current: [Route], now: MonotonicTime) -> List<Route> {
   claim are_right(result, links, now)
 
   // The office is never cut off while a link answers.
-  claim if links.any(link => link.answers()) {
+  claim if links.any(link => link.status is :answering) {
     any i in 0..links.size { result[i] is :in_use }
   }
 
