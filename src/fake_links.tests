@@ -9,6 +9,7 @@ pub type Act =
   | refuses
   | hangs
   | answers_slowly
+  | fails_slowly
   | answers_after(Duration)
   | fails_after(Duration)
   | breaks
@@ -18,6 +19,7 @@ table act_of(letter: u8) -> Act {
   'u'  => :answers
   'd'  => :refuses
   's'  => :answers_slowly
+  'f'  => :fails_slowly
   'U'  => :answers_after(1.5s)
   'D'  => :fails_after(1.5s)
   'L'  => :answers_after(4.25s)
@@ -61,6 +63,7 @@ pub FakeLinks is Prober {
         :canceled
       }
       :answers_slowly => if tasks.sleep(2.25s) is :woke { :answered } else { :canceled }
+      :fails_slowly => if tasks.sleep(2.25s) is :woke { :no_answer } else { :canceled }
       :answers_after(delay) => {
         _ = tasks.uncanceled(forever, () => tasks.sleep(delay))
         :answered

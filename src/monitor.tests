@@ -3,6 +3,7 @@ import sim
 import ./fake_links { Counter, FakeLinks, Probes }
 import ./messages { Backlog, Messages }
 import ./probing { Timing }
+import ./running
 
 // Two drops close together suppress a link, for about 13s.
 const policy = Policy { per_drop: 1000, half_life: 10s, suppress_above: 1500, reuse_below: 750 }
@@ -71,24 +72,76 @@ test "a slow reader delays no probe, and then hears how things stand" {
   expect Probes.count("u") >= 60
 }
 
-type Beat = up | down
+test "a late reply doesn't bring a suppressed link back as the last resort" {
+  // The probe at 5s answers after the one at 6s has failed.
+  expect announcements(["uuuuud", "ududuUd"], 1m)[5..] == [
+    "5.0 use ududuUd last-resort penalty=1628",
+    "5.0 withdraw uuuuud silent penalty=1000",
+    "6.0 withdraw ududuUd suppressed penalty=2519",
+  ]
+}
+
+test "a last resort that hangs is replaced when it times out" {
+  // Both are suppressed by 3s. The second drops again at 6s, and the first hangs from 8s.
+  expect announcements(["ududuuuuh", "ududuudu"], 14s)[8..] == [
+    "4.0 use ududuuuuh last-resort penalty=1745",
+    "10.5 use ududuudu last-resort penalty=1844",
+    "10.5 withdraw ududuuuuh suppressed penalty=2112",
+  ]
+}
+
+// This model follows the words of SPEC.md and NOTES.md, an eighth of a second at
+// a time, and shares no code with the program.
+const tick = 125ms
+
+// What a probe finds, and how many ticks after it starts. With a timeout of 22 ticks, no two of a
+// link's probes end together, so the order of tasks can't matter.
+table Beat   | letter: Str | answers: Bool | ticks: Int {
+  up         | "u"         | true          | 0
+  down       | "d"         | false         | 0
+  hung       | "h"         | false         | 22
+  slow_up    | "s"         | true          | 18
+  slow_down  | "f"         | false         | 18
+  late_up    | "U"         | true          | 12
+  late_down  | "D"         | false         | 12
+  after_time | "L"         | false         | 22
+}
+
 data Beats { a: Beat, b: Beat, c: Beat }
 type Timeline = List<Beats> where it.size <= 40
 
-// Follows the spec's words half a second at a time, and shares no code with the program.
-data ModelLink { answers: Bool = false, drop_ages: List<F64> = [], is_suppressed: Bool = false }
+type Prompt = up | down
+data Prompts { a: Prompt, b: Prompt, c: Prompt }
+type PromptTimeline = List<Prompts> where it.size <= 40
+
+data ModelProbe { ends_at: Int, answers: Bool }
+
+data ModelLink {
+  waiting: List<ModelProbe> = [],  // the probes whose results would count, oldest first
+  answers: Bool = false,
+  drop_ages: List<F64> = [],
+  is_suppressed: Bool = false,
+}
 
 // Each drop decays separately, so that a whole half-life is exact.
 fn ModelLink.points(self) -> F64 { @drop_ages.sum(age => 1000.0 * F64(0.5).pow(age / 10.0)) }
 
-fn ModelLink.step(edit self, beat: Beat) {
-  if @answers and beat is :down { @drop_ages.push(0.0) }
-  @answers = beat is :up
+fn ModelLink.begin_probe(edit self, beat: Beat, now: Int, limit: Int) {
+  if @waiting.size == limit { @waiting.remove(1) }
+  @waiting.push(ModelProbe { ends_at: now + beat.ticks, answers: beat.answers })
+}
+
+fn ModelLink.take_result(edit self, now: Int) {
+  position = @waiting.find_where(probe => probe.ends_at == now) else return
+  answers = @waiting[position].answers
+  @waiting.remove_range(0, position + 1)
+  if @answers and not answers { @drop_ages.push(0.0) }
+  @answers = answers
   if @points() > 1500.0 { @is_suppressed = true }
 }
 
-fn ModelLink.wait_half_a_second(edit self) {
-  for edit age in @drop_ages { age += 0.5 }
+fn ModelLink.wait_a_tick(edit self) {
+  for edit age in @drop_ages { age += 0.125 }
   if @points() < 750.0 { @is_suppressed = false }
 }
 
@@ -104,39 +157,84 @@ fn expect_allowed(model: [ModelLink], in_use: [Bool]) {
   expect chosen.answers and model.all(link => not link.answers or chosen.points() <= link.points())
 }
 
-test "links that flap together are routed as a model of the spec says" (timeline: Timeline) {
+fn expect_as_modeled(timeline: [Beats], probes_per_link: running.Limit) {
   // The quiet end gives the links time to cool.
   beats = timeline + List.filled(40, timeline.last() else Beats { a: :up, b: :up, c: :up })
   scripts = [beats.map(all => all.a), beats.map(all => all.b), beats.map(all => all.c)]
 
   // Links with the same script need different names. The run ends before a digit is played.
-  names = List.filled_by(3, i => {
-    "{scripts[i].map(beat => if beat is :up { "u" } else { "d" }).join("")}{i}"
-  })
+  names = List.filled_by(3, i => "{scripts[i].map(beat => beat.letter).join("")}{i}")
 
   sim.set_max_delay(0ms)
   start = Clock.monotonic()
-  var heard = List<(Duration, Text)>()
-  simulate(only: [], () => tasks.limit_waits(1s * beats.size - 250ms, () => {
-    run(names, policy, timing, text => {
-      for line in text.lines() { heard.push((Clock.monotonic() - start, line)) }
+  var heard = List<(Duration, Int, Bool)>()
+  simulate(only: [], () => tasks.limit_waits(1s * beats.size - 100ms, () => {
+    run(names, policy, Timing { interval: 1s, timeout: tick * 22, probes_per_link }, text => {
+      for line in text.lines() {
+        [_, action, name, ..] = line.words().list() else panic("a line has five fields")
+        link = names.find_where(each => each == name) else panic("it names one of the links")
+        heard.push((Clock.monotonic() - start, link, action == "use"))
+      }
     })
   }))
 
   var model = List.filled(3, ModelLink {})
-  for second in 0..beats.size {
-    for i in 0..3 {
-      model[i].step(scripts[i][second])
-      model[i].wait_half_a_second()
+  for now in 0..beats.size * 8 - 1 {
+    // Probes begin and end at even ticks, and the routes are compared in between.
+    if now % 2 == 1 {
+      expect_allowed(model, List.filled_by(3, i => {
+        heard.last_where(((at, link, _)) => at <= tick * now and link == i) is some((_, _, true))
+      }))
     }
 
-    expect_allowed(model, names.map(name => {
-      latest = heard.last_where(((at, line)) => at <= 1s * second + 500ms and line.contains(name))
-      latest is some((_, line)) and line.contains(" use ")
-    }))
+    for i in 0..3 {
+      if now % 8 == 0 {
+        model[i].begin_probe(scripts[i][now / 8], now, probes_per_link)
+      }
 
-    for edit link in model { link.wait_half_a_second() }
+      model[i].take_result(now)
+      model[i].wait_a_tick()
+    }
   }
+}
+
+test "links that flap together are routed as a model of the spec says" (timeline: PromptTimeline) {
+  expect_as_modeled(
+    timeline.map(all => Beats { a: as_beat(all.a), b: as_beat(all.b), c: as_beat(all.c) }),
+    3,
+  )
+}
+
+fn as_beat(prompt: Prompt) -> Beat {
+  if prompt is :up { :up } else { :down }
+}
+
+// Two quick drops suppress all three links, so what follows decides the last resort.
+const all_flap: List<Beats> =
+  [Beat.up, :down, :up, :down].map(beat => Beats { a: beat, b: beat, c: beat })
+
+test "hung probes and late replies are routed as the model says" (
+  timeline: Timeline,
+  has_flapped: Bool,
+) {
+  expect_as_modeled(if has_flapped { all_flap + timeline } else { timeline }, 16)
+}
+
+// A probe that ignores a cancel would shift the next one's times by the handover's limit.
+table stoppable(beat: Beat) -> Beat {
+  :late_up    => :slow_up
+  :late_down  => :slow_down
+  :after_time => :hung
+  else        => beat
+}
+
+test "links at their limit of probes are routed as the model says" (
+  timeline: Timeline,
+  has_flapped: Bool,
+) {
+  beats =
+    timeline.map(all => Beats { a: stoppable(all.a), b: stoppable(all.b), c: stoppable(all.c) })
+  expect_as_modeled(if has_flapped { all_flap + beats } else { beats }, 2)
 }
 
 test "with lost and late replies, a dead link is never used and nothing is announced twice" {
