@@ -52,6 +52,31 @@ test "a flapping link is sidelined, stands in during an outage, and returns" {
   })
 }
 
+test "each of the administrator's numbers has its own effect" {
+  with_tool(() => {
+    play("fiber", answers)
+    play("lte", answers)
+    tool = start_command(
+      "--probe check --half-life 100s --suppress 299 --reuse 150 --penalty 300 "
+        + "--interval 10s --timeout 7s fiber lte"
+    )
+
+    // The probe at 10s times out at 17s, and the penalty has halved by 117s.
+    wait(5s)
+    play("lte", hangs)
+    wait(11.5s)
+    expect heard(tool).size == 2
+    play("lte", answers)
+    wait(1s)
+    expect tool.stdout().ends_with(" withdraw lte suppressed penalty=300\n")
+    wait(99s)
+    expect heard(tool).size == 3
+    wait(1s)
+    expect tool.stdout().ends_with(" use lte answering penalty=150\n")
+    expect Exec.calls.size == 2 * 12
+  })
+}
+
 test "an announcement has the time, and the probe's own output is left out" {
   with_tool(() => {
     play("fiber", Script { steps: [:stdout("64 bytes from somewhere\n")] })

@@ -75,3 +75,23 @@ test "agrees with a model that decays second by second" (gaps_in_seconds: List<u
     }
   }
 }
+
+type HalfLifeSeconds = Int where 1 <= it <= 30 * 24 * 3600
+
+test "whatever the thresholds, a link is released as its penalty crosses the lower one" (
+  rules: Policy,
+  seconds: HalfLifeSeconds,
+  gaps_in_seconds: List<u16>,
+) {
+  // Rounding blurs the moment of release by more than a millisecond if the half-life is centuries.
+  usual = Policy { ..rules, half_life: 1s * seconds }
+  var penalty = Penalty.new(), now = Clock.monotonic()
+  for gap in gaps_in_seconds {
+    now += 1s * Int(gap)
+    penalty.add_drop(usual, now)
+    if penalty.suppressed_until is some(end) and end >= now {
+      expect penalty.points(usual, end - 1ms) > F64(usual.reuse_below)
+      expect penalty.points(usual, end + 1ms) < F64(usual.reuse_below)
+    }
+  }
+}
