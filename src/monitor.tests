@@ -94,18 +94,23 @@ test "a last resort that hangs is replaced when it times out" {
 // a time, and shares no code with the program.
 const tick = 125ms
 
-// What a probe finds, and how many ticks after it starts. With a timeout of 22 ticks, no two of a
+// What a probe would find, and how many ticks after it starts. With the timeouts below, no two of a
 // link's probes end together, so the order of tasks can't matter.
 table Beat   | letter: Str | answers: Bool | ticks: Int {
   up         | "u"         | true          | 0
   down       | "d"         | false         | 0
-  hung       | "h"         | false         | 22
+  hung       | "h"         | false         | 1000
   slow_up    | "s"         | true          | 18
   slow_down  | "f"         | false         | 18
   late_up    | "U"         | true          | 12
   late_down  | "D"         | false         | 12
-  after_time | "L"         | false         | 22
+  after_time | "L"         | true          | 34
 }
+
+data Pace { timeout_ticks: Int, probes_per_link: running.Limit }
+
+const roomy = Pace { timeout_ticks: 22, probes_per_link: 16 }
+const crowded = Pace { timeout_ticks: 46, probes_per_link: 2 }
 
 data Beats { a: Beat, b: Beat, c: Beat }
 type Timeline = List<Beats> where it.size <= 40
@@ -126,9 +131,12 @@ data ModelLink {
 // Each drop decays separately, so that a whole half-life is exact.
 fn ModelLink.points(self) -> F64 { @drop_ages.sum(age => 1000.0 * F64(0.5).pow(age / 10.0)) }
 
-fn ModelLink.begin_probe(edit self, beat: Beat, now: Int, limit: Int) {
-  if @waiting.size == limit { @waiting.remove(1) }
-  @waiting.push(ModelProbe { ends_at: now + beat.ticks, answers: beat.answers })
+fn ModelLink.begin_probe(edit self, beat: Beat, now: Int, pace: Pace) {
+  if @waiting.size == pace.probes_per_link { @waiting.remove(1) }
+  @waiting.push(ModelProbe {
+    ends_at: now + min(beat.ticks, pace.timeout_ticks),
+    answers: beat.answers and beat.ticks < pace.timeout_ticks,
+  })
 }
 
 fn ModelLink.take_result(edit self, now: Int) {
@@ -157,7 +165,7 @@ fn expect_allowed(model: [ModelLink], in_use: [Bool]) {
   expect chosen.answers and model.all(link => not link.answers or chosen.points() <= link.points())
 }
 
-fn expect_as_modeled(timeline: [Beats], probes_per_link: running.Limit) {
+fn expect_as_modeled(timeline: [Beats], pace: Pace) {
   // The quiet end gives the links time to cool.
   beats = timeline + List.filled(40, timeline.last() else Beats { a: :up, b: :up, c: :up })
   scripts = [beats.map(all => all.a), beats.map(all => all.b), beats.map(all => all.c)]
@@ -165,11 +173,17 @@ fn expect_as_modeled(timeline: [Beats], probes_per_link: running.Limit) {
   // Links with the same script need different names. The run ends before a digit is played.
   names = List.filled_by(3, i => "{scripts[i].map(beat => beat.letter).join("")}{i}")
 
+  paced = Timing {
+    interval: 1s,
+    timeout: tick * pace.timeout_ticks,
+    probes_per_link: pace.probes_per_link,
+  }
+
   sim.set_max_delay(0ms)
   start = Clock.monotonic()
   var heard = List<(Duration, Int, Bool)>()
   simulate(only: [], () => tasks.limit_waits(1s * beats.size - 100ms, () => {
-    run(names, policy, Timing { interval: 1s, timeout: tick * 22, probes_per_link }, text => {
+    run(names, policy, paced, text => {
       for line in text.lines() {
         [_, action, name, ..] = line.words().list() else panic("a line has five fields")
         link = names.find_where(each => each == name) else panic("it names one of the links")
@@ -188,9 +202,7 @@ fn expect_as_modeled(timeline: [Beats], probes_per_link: running.Limit) {
     }
 
     for i in 0..3 {
-      if now % 8 == 0 {
-        model[i].begin_probe(scripts[i][now / 8], now, probes_per_link)
-      }
+      if now % 8 == 0 { model[i].begin_probe(scripts[i][now / 8], now, pace) }
 
       model[i].take_result(now)
       model[i].wait_a_tick()
@@ -201,7 +213,7 @@ fn expect_as_modeled(timeline: [Beats], probes_per_link: running.Limit) {
 test "links that flap together are routed as a model of the spec says" (timeline: PromptTimeline) {
   expect_as_modeled(
     timeline.map(all => Beats { a: as_beat(all.a), b: as_beat(all.b), c: as_beat(all.c) }),
-    3,
+    roomy,
   )
 }
 
@@ -217,7 +229,7 @@ test "hung probes and late replies are routed as the model says" (
   timeline: Timeline,
   has_flapped: Bool,
 ) {
-  expect_as_modeled(if has_flapped { all_flap + timeline } else { timeline }, 16)
+  expect_as_modeled(if has_flapped { all_flap + timeline } else { timeline }, roomy)
 }
 
 // A probe that ignores a cancel would shift the next one's times by the handover's limit.
@@ -234,7 +246,7 @@ test "links at their limit of probes are routed as the model says" (
 ) {
   beats =
     timeline.map(all => Beats { a: stoppable(all.a), b: stoppable(all.b), c: stoppable(all.c) })
-  expect_as_modeled(if has_flapped { all_flap + beats } else { beats }, 2)
+  expect_as_modeled(if has_flapped { all_flap + beats } else { beats }, crowded)
 }
 
 test "with lost and late replies, a dead link is never used and nothing is announced twice" {
