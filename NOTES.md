@@ -7,6 +7,13 @@
   outage leaves no link in use, and the first link to answer again is used at once.
 - **Should a suppression have a ceiling?** The spec gives none, so there's none. Every doubling of
   a link's penalty keeps it out for one more half-life.
+- **What gives way when a link's hung probes reach their limit?** The spec has no limit, but the
+  system does. Here a new probe still starts on time and displaces an earlier one, as README.md
+  says. The cost falls only on replies that take longer than (limit - 1) intervals. Some of those
+  are missed, so such a link's drop or recovery can be noticed up to one timeout late, and a single
+  hung probe of it can be a drop.
+- **Should it start if there are too few open files for rule 6?** Here it refuses, rather than run
+  until the day that several links hang.
 
 ## Rules that must always hold
 1. While any link answers, the office has one in use. The last link that answers is never
@@ -18,7 +25,9 @@
 4. A link that answers and isn't suppressed is in use, and one that doesn't answer isn't. Each
    change is announced, once.
 5. A late reply never overrides a newer result.
-6. A hung probe never delays another probe, or a shutdown.
+6. A hung probe never delays another probe, or a shutdown, however many of them hang.
+7. A standard output or standard error that nobody reads holds up neither the probes nor a
+   shutdown, and a blocked standard error holds up no announcement.
 
 ## Other rules
 - A drop is a change from answering to not answering. A long outage is one drop, and a link that
@@ -30,7 +39,10 @@
   a failure. An old probe's timeout isn't a drop if a newer probe has answered.
 - After the first round, a probe that can't be started is logged on standard error and leaves its
   link as it was, since it says nothing about the link.
-- A probe's standard output is discarded, and its standard error is passed on.
+- A probe's standard output is discarded, and its standard error is passed on through a pipe.
+- Up to 1 MiB of messages wait for a standard error that's behind. Later ones are dropped until it
+  has caught up, and then a line says how many bytes were. At exit they get 250 ms more.
+- A probe that times out before its program has started counts as unanswered.
 - If the reader of the announcements falls behind, it next hears how the routes stand by then, and
   not every change in between. Penalties still count every drop.
 - Penalties aren't saved, so a restart forgets them.
