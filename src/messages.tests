@@ -25,6 +25,8 @@ with Reader = FakeReader { stalled_until: MonotonicTime.distant_past() },
   Messages = Backlog.new()
 
 test "messages from several tasks are each written once and in order, even the last" {
+  // Longer delays can add up to the 250ms after which the last messages are given up on.
+  sim.set_max_delay(5ms)
   simulate(only: [], () => write_during(() => tasks.each_index(3, task => {
     for line in 0..3 {
       _ = tasks.sleep(0s)
