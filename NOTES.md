@@ -40,6 +40,8 @@
 - After the first round, a probe that can't be started is logged on standard error and leaves its
   link as it was, since it says nothing about the link.
 - A probe's standard output is discarded, and its standard error is passed on through a pipe.
+- Announcements that a blocked standard output has taken only part of get 2 s to finish at a
+  shutdown. If they don't, the exit code is 101.
 - Up to 1 MiB of messages wait for a standard error that's behind. Later ones are dropped until it
   has caught up, and then a line says how many bytes were. At exit they get 250 ms more.
 - A probe that times out before its program has started counts as unanswered.
