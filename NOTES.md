@@ -38,7 +38,8 @@
 - One failed or timed-out probe is enough for a drop. Any exit code but 0, or death by a signal, is
   a failure. An old probe's timeout isn't a drop if a newer probe has answered.
 - After the first round, a probe that can't be started is logged on standard error and leaves its
-  link as it was, since it says nothing about the link.
+  link as it was, since it says nothing about the link. So is a first probe, if a later one of
+  that link already has a result.
 - A probe's standard output is discarded, and its standard error is passed on through a pipe.
 - Announcements that a blocked standard output has taken only part of get 2 s to finish at a
   shutdown. If they don't, the exit code is 101.

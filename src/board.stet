@@ -14,6 +14,7 @@ pub shared port Board = Links {
   has_room,
   end_probe,
   record,
+  newest_result,
   read_links,
   has_news,
 }
@@ -65,6 +66,8 @@ fn Links.record(edit self, position: Int, verdict: Verdict, now: MonotonicTime) 
     status_changed.wake_all()
   }
 }
+
+fn Links.newest_result(self, position: Int) -> Int { @links[position].newest_probe }
 
 fn Links.read_links(edit self) -> List<Link> {
   @is_unread = false

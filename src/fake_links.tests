@@ -3,7 +3,7 @@ import sim
 import tasks
 import ./probing { Prober }
 
-// What a link does with one probe. `answers_after` and `fails_after` ignore a cancel.
+// What a link does with one probe. Those that end in `_after` ignore a cancel.
 pub type Act =
   | answers
   | refuses
@@ -13,6 +13,7 @@ pub type Act =
   | answers_after(Duration)
   | fails_after(Duration)
   | breaks
+  | breaks_after(Duration)
 
 // A link's name is its script, with a letter for each probe. The last letter repeats.
 table act_of(letter: u8) -> Act {
@@ -24,6 +25,7 @@ table act_of(letter: u8) -> Act {
   'D'  => :fails_after(1.5s)
   'L'  => :answers_after(4.25s)
   '!'  => :breaks
+  'B'  => :breaks_after(1.5s)
   else => :hangs
 }
 
@@ -67,6 +69,10 @@ pub FakeLinks is Prober {
       :answers_after(delay) => {
         _ = tasks.uncanceled(forever, () => tasks.sleep(delay))
         :answered
+      }
+      :breaks_after(delay) => {
+        _ = tasks.uncanceled(forever, () => tasks.sleep(delay))
+        :not_made("no more processes")
       }
       :fails_after(delay) => {
         _ = tasks.uncanceled(forever, () => tasks.sleep(delay))

@@ -259,8 +259,9 @@ test "with lost and late replies, a dead link is never used and nothing is annou
       expect (action, name) != ("use", "dh")
       actions[name] = action
     }
-  }))) catch probing.CannotProbe(_) {
-    // A probe that can't be made ends the run, but only in the first round.
-    expect Probes.count("u") <= 1
+  }))) catch probing.CannotProbe(problem) {
+    // A probe that can't be made ends the run, but only if it's the link's first.
+    first = probing.Prober.probe.calls.first_where(call => call.args.name == problem.name)
+    expect first?.result is some(:not_made(_) | :malformed)
   }
 }

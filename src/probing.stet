@@ -27,11 +27,17 @@ CannotProbe is Shown {
 }
 
 // Runs until it's canceled. A probe that can't be made in the first round fails the call, since the
-// setup is probably wrong. After that it's only logged, and the next round tries again.
+// setup is probably wrong, unless a later one has a result by then. Any other is only logged, and
+// the next round tries again.
 pub fn run(names: [Text], timing: Timing) {
   first_round = Board.begin_round()
   _ = tasks.all(
-    () => tasks.each_index(names.size, i => probe(i, names[i], first_round, timing.timeout)),
+    () => tasks.each_index(names.size, i => {
+      probe(i, names[i], first_round, timing.timeout) catch e {
+        if Board.newest_result(i) <= first_round { fail e }
+        messages.log("{e}")
+      }
+    }),
     () => tasks.workers(
       max_tasks: tasks.unlimited,
       () => if tasks.sleep(timing.interval) is :woke { :ok(Board.begin_round()) } else { :done },

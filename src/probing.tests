@@ -89,6 +89,12 @@ test "a first probe that can't be made fails the run, even while another hangs" 
   expect statuses(["h", "!u"], 5) fails CannotProbe { name: "!u", .. }
 }
 
+test "a first probe that's late to say it can't be made fails the run only if nothing is newer" {
+  expect statuses(["Bu"], 3) == ["?uu"]
+  expect Messages.unwritten().utf8() == "can't probe Bu: no more processes\n"
+  expect statuses(["Bh"], 3) fails CannotProbe { name: "Bh", .. }
+}
+
 test "stopping ends hung probes at once, and isn't a drop" {
   sim.set_max_delay(0ms)
   start = Clock.monotonic()
