@@ -70,4 +70,13 @@ start 64 a b c d e f g
 wait $damper && code=0 || code=$?
 [ $code -eq 2 ]
 grep -q 'limit on open files' err
+
+# Twelve fit if each probe times out before the next begins, however little before.
+rm ./*.pids
+start 64 --interval 100ms --timeout 99900us hung $(seq -f hung%g 10) lte
+wait_for was_probed hung 30
+kill -TERM $damper
+wait $damper
+wait_for none_running
+diff /dev/null err
 trap - EXIT
