@@ -29,17 +29,30 @@ table act_of(letter: u8) -> Act {
   else => :hangs
 }
 
-pub shared port Probes = Counter { count, next, add_hanging, most_hanging }
+pub shared port Probes = Counter { count, next, end, most_open, add_hanging, most_hanging }
 
-pub data Counter { counts: Map<Text, Int> = Map(), hanging: Int = 0, peak: Int = 0 }
+pub data Counter {
+  counts: Map<Text, Int> = Map(),
+  open: Int = 0,
+  open_peak: Int = 0,
+  hanging: Int = 0,
+  peak: Int = 0,
+}
 
 fn Counter.count(self, name: Str) -> Int { @counts.get(name) else 0 }
 
 fn Counter.next(edit self, name: Str) -> Act {
   position = min(@count(name), name.size - 1)
   @counts.increment(name)
+  @open += 1
+  @open_peak = max(@open_peak, @open)
   act_of(name[position])
 }
+
+fn Counter.end(edit self) { @open -= 1 }
+
+// The most probes that have started and not yet ended at one time, even if told to stop.
+fn Counter.most_open(self) -> Int { @open_peak }
 
 fn Counter.add_hanging(edit self, change: Int) {
   @hanging += change
@@ -54,7 +67,7 @@ pub data FakeLinks {}
 pub FakeLinks is Prober {
   fn probe(self, name: Str) -> Prober.probe {
     if sim.should_fail("probe") { return :not_made("no more processes") }
-    match Probes.next(name) {
+    reply: Prober.probe = match Probes.next(name) {
       :answers => :answered
       :refuses => :no_answer
       :breaks => :not_made("no more processes")
@@ -79,5 +92,8 @@ pub FakeLinks is Prober {
         :no_answer
       }
     }
+
+    Probes.end()
+    reply
   }
 }

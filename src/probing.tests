@@ -3,6 +3,7 @@ import ./board { Links }
 import ./fake_links { Counter, FakeLinks, Probes }
 import ./messages { Backlog, Messages }
 import ./penalty { Policy }
+import ./probe_program
 
 const policy = Policy { per_drop: 1000, half_life: 1m, suppress_above: 2000, reuse_below: 750 }
 const timing = Timing { interval: 1s, timeout: 2.5s, probes_per_link: 3 }
@@ -68,6 +69,32 @@ test "a link whose every reply is slow is heard, though most of its probes are d
 
 test "a displaced probe that can't be stopped doesn't hold up the next one" {
   expect statuses(["LLd"], 3, crowded) == ["??d"]
+}
+
+table Trouble  | letter: Str {
+  hung         | "h"
+  slow         | "s"
+  slow_to_stop | "U"
+  stuck        | "L"
+  down         | "d"
+}
+
+type Troubles = List<Trouble> where 1 <= it.size <= 12
+type OpenFiles = Int where 28 <= it <= 80
+type Quarters = Int where 1 <= it <= 24
+
+test "however probes hang or resist a stop, they fit in the files and delay no other link" (
+  first: Troubles,
+  second: Troubles,
+  open_files: OpenFiles,
+  quarters: Quarters,
+) {
+  timeout = 250ms * quarters
+  probes_per_link = probe_program.probes_per_link(open_files, 3, 1s, timeout) else return
+  names = [first, second].map(script => script.map(trouble => trouble.letter).join(""))
+  pace = Timing { interval: 1s, timeout, probes_per_link }
+  expect statuses(names + ["ud".repeat(7)], 14, pace)[2] == "ud".repeat(7)
+  expect 16 + 4 * Probes.most_open() <= open_files
 }
 
 test "a slow reply counts if nothing newer has come" { expect statuses(["U"], 3) == ["?uu"] }
