@@ -25,7 +25,8 @@
 4. A link that answers and isn't suppressed is in use, and one that doesn't answer isn't. Each
    change is announced, once.
 5. A late reply never overrides a newer result.
-6. A hung probe never delays another probe, or a shutdown, however many of them hang.
+6. A hung probe never delays another link's probe, or prevents a shutdown, however many of them
+   hang. It delays its own link's only while it's being killed, and the link has no files to spare.
 7. A standard output or standard error that nobody reads holds up neither the probes nor a
    shutdown, and a blocked standard error holds up no announcement.
 

@@ -2,7 +2,7 @@
 import tasks
 import ./link { Link, Verdict }
 import ./penalty { Policy }
-import ./running { Limit, Running }
+import ./running { Running, Share }
 
 const status_changed = tasks.Notify.new()
 const probes_changed = tasks.Notify.new()  // Each link has a key that's derived from this one.
@@ -11,7 +11,7 @@ pub shared port Board = Links {
   begin_round,
   begin_probe,
   is_displaced,
-  has_room,
+  is_admitted,
   end_probe,
   record,
   newest_result,
@@ -27,11 +27,11 @@ pub type Links {
   is_unread: Bool = false,
 }
 
-pub fn Links.new(count: Size, policy: Policy, probes_per_link: Limit) -> Links {
+pub fn Links.new(count: Size, policy: Policy, share: Share) -> Links {
   Links {
     policy,
     links: List.filled(count, Link.new()),
-    running: List.filled(count, Running.new(probes_per_link)),
+    running: List.filled(count, Running.new(share)),
   }
 }
 
@@ -50,7 +50,9 @@ fn Links.is_displaced(self, position: Int, probe: Int) -> Bool {
   @running[position].displaced.has(probe)
 }
 
-fn Links.has_room(self, position: Int) -> Bool { @running[position].displaced.is_empty() }
+fn Links.is_admitted(self, position: Int, probe: Int) -> Bool {
+  @running[position].admitted.has(probe)
+}
 
 fn Links.end_probe(edit self, position: Int, probe: Int) {
   @running[position].end(probe)
@@ -87,7 +89,12 @@ pub fn wait_until_displaced(position: Int, probe: Int, timeout: Duration) -> Boo
   probes_changed.derive(position).wait_until(timeout, () => Board.is_displaced(position, probe))
 }
 
-// Waits until the link's displaced probes have ended, or until the time is up.
-pub fn wait_for_room(position: Int, timeout: Duration) {
-  _ = probes_changed.derive(position).wait_until(timeout, () => Board.has_room(position))
+// Waits until the link has the files for this probe. Returns false if it's displaced first, or the
+// task is canceled.
+pub fn wait_for_room(position: Int, probe: Int) -> Bool {
+  is_decided = probes_changed.derive(position).wait_until(forever, () => {
+    Board.is_admitted(position, probe) or Board.is_displaced(position, probe)
+  })
+
+  is_decided and not Board.is_displaced(position, probe)
 }

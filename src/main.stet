@@ -93,13 +93,9 @@ fn main() -> u8 {
   }
 
   Options { interval, timeout, .. } = options
-  probes_per_link = probe_program.probes_per_link(
-    open_file_limit(),
-    options.links.size,
-    interval,
-    timeout,
-  ) else return io.report(2, "flapdamp: the limit on open files is too low for this many links")
-  timing = Timing { interval, timeout, probes_per_link }
+  share = probe_program.share_per_link(open_file_limit(), options.links.size, interval, timeout)
+    else return io.report(2, "flapdamp: the limit on open files is too low for this many links")
+  timing = Timing { interval, timeout, share }
 
   :ok(from_probes, probe_errors) =
     Exec.pipe() else return io.report(2, "flapdamp: can't make a pipe for the probes")

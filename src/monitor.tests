@@ -3,11 +3,11 @@ import sim
 import ./fake_links { Counter, FakeLinks, Probes }
 import ./messages { Backlog, Messages }
 import ./probing { Timing }
-import ./running
+import ./running { Share }
 
 // Two drops close together suppress a link, for about 13s.
 const policy = Policy { per_drop: 1000, half_life: 10s, suppress_above: 1500, reuse_below: 750 }
-const timing = Timing { interval: 1s, timeout: 2.5s, probes_per_link: 3 }
+const timing = Timing { interval: 1s, timeout: 2.5s, share: Share { limit: 3, room: 16 } }
 
 with Probes = Counter {}, probing.Prober = FakeLinks {}, Messages = Backlog.new()
 
@@ -176,7 +176,7 @@ fn expect_as_modeled(timeline: [Beats], pace: Pace) {
   paced = Timing {
     interval: 1s,
     timeout: tick * pace.timeout_ticks,
-    probes_per_link: pace.probes_per_link,
+    share: Share { limit: pace.probes_per_link, room: pace.probes_per_link },
   }
 
   sim.set_max_delay(0ms)
@@ -232,7 +232,7 @@ test "hung probes and late replies are routed as the model says" (
   expect_as_modeled(if has_flapped { all_flap + timeline } else { timeline }, roomy)
 }
 
-// A probe that ignores a cancel would shift the next one's times by the handover's limit.
+// A displaced probe that ignores a cancel would make the next one wait, which isn't modeled.
 table stoppable(beat: Beat) -> Beat {
   :late_up    => :slow_up
   :late_down  => :slow_down

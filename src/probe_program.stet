@@ -4,7 +4,7 @@ import exec
 import net
 import ./penalty { Period }
 import ./probing { Prober }
-import ./running { Limit }
+import ./running { Share }
 
 // Measured: a probe holds three open files, and one more as it starts. The rest of the program
 // holds about ten, and may have inherited a few.
@@ -16,27 +16,30 @@ const max_probes_per_link = 16
 
 // Shares the open files out equally, so that links that hang can't use up another link's. Returns
 // none if there are too few.
-pub fn probes_per_link(
+pub fn share_per_link(
   open_files: Size,
   link_count: Size,
   interval: Period,
   timeout: Period,
-) -> Limit? {
+) -> Share? {
   require link_count > 0
 
-  // There are files for all the probes, even if every link hangs. A link only has one at a time if
-  // each times out before the next begins.
-  claim if result is some(limit) {
-    limit <= 16 and 16 + 4 * link_count * (if timeout < interval { 1 } else { limit }) <= open_files
+  // There are files for all the probes, even if every link hangs.
+  claim if result is some(share) {
+    share.limit <= 16 and 16 + 4 * link_count * share.room <= open_files
   }
+
+  // If probes can overlap, there's room for all that are wanted. Otherwise a new one could have to
+  // wait out a hung one's timeout.
+  claim if result is some(share) and timeout >= interval { share.limit <= share.room }
 
   // It's only refused if the fewest probes that would do don't fit.
   claim (result is none)
     == (open_files < 16 + 4 * link_count * (if timeout < interval { 1 } else { 2 }))
 
-  share = (open_files - reserved_files) / files_per_probe / link_count
-  if share == 1 and timeout < interval { return 2 }
-  Limit.of(min(share, max_probes_per_link))
+  room = (open_files - reserved_files) / files_per_probe / link_count
+  if room < (if timeout < interval { 1 } else { 2 }) { return none }
+  Share { limit: room.clamp(2, max_probes_per_link), room }
 }
 
 // The probes' standard error goes to `errors`. If they shared this program's, and that was blocked,

@@ -1,23 +1,19 @@
 // Probes every link at each interval, and records the verdicts on the board. Each probe has a task
-// of its own, so it never waits for another, even an earlier one of the same link. If a link has
-// too many running, a new one displaces an earlier one.
+// of its own, so it never waits for another's answer. If a link has too many running, a new one
+// displaces an earlier one, and waits for that to end only if the link has no files to spare.
 import tasks
 import ./board { Board }
 import ./link { Verdict }
 import ./messages
 import ./penalty { Period }
-import ./running { Limit }
+import ./running { Share }
 
 // Tries one link. It may take any time, and is canceled when the answer is no longer wanted.
 pub port Prober {
   probe(name: Str) within forever -> answered | no_answer | not_made(LogLine)
 }
 
-// A displaced probe closes its files as soon as its task runs, and the new one needs them. This
-// limit keeps one that's slow to stop from holding up the new one.
-const handover_limit = 10ms
-
-pub data Timing { interval: Period, timeout: Period, probes_per_link: Limit }
+pub data Timing { interval: Period, timeout: Period, share: Share }
 
 // A probe couldn't be made at all, which says nothing about its link.
 pub data CannotProbe { name: Text, reason: LogLine }
@@ -50,7 +46,11 @@ pub fn run(names: [Text], timing: Timing) {
 
 fn probe(position: Int, name: Str, round: Int, timeout: Duration) {
   Board.begin_probe(position, round)
-  board.wait_for_room(position, handover_limit)
+  if not board.wait_for_room(position, round) {
+    Board.end_probe(position, round)
+    return
+  }
+
   (reply, _) = tasks.race(() => Prober.probe(name), () => time_out(position, round, timeout))
   Board.end_probe(position, round)
 

@@ -6,10 +6,10 @@ import ./penalty { Policy }
 import ./probe_program
 
 const policy = Policy { per_drop: 1000, half_life: 1m, suppress_above: 2000, reuse_below: 750 }
-const timing = Timing { interval: 1s, timeout: 2.5s, probes_per_link: 3 }
+const timing = Timing { interval: 1s, timeout: 2.5s, share: Share { limit: 3, room: 16 } }
 
 // A link that hangs would have eleven probes running, but there's only room for two.
-const crowded = Timing { interval: 1s, timeout: 10.5s, probes_per_link: 2 }
+const crowded = Timing { interval: 1s, timeout: 10.5s, share: Share { limit: 2, room: 2 } }
 
 with Probes = Counter {}, Prober = FakeLinks {}, Messages = Backlog.new()
 
@@ -17,7 +17,7 @@ with Probes = Counter {}, Prober = FakeLinks {}, Messages = Backlog.new()
 fn statuses(names: [Text], seconds: Int, pace: Timing = timing) -> List<Text> {
   sim.set_max_delay(0ms)
   var seen: List<Text> = List.filled(names.size, "")
-  with Board = Links.new(names.size, policy, pace.probes_per_link) {
+  with Board = Links.new(names.size, policy, pace.share) {
     _ = tasks.all(
       () => for second in 0..seconds {
         _ = tasks.sleep(if second == 0 { 750ms } else { 1s })
@@ -67,8 +67,14 @@ test "a link whose every reply is slow is heard, though most of its probes are d
   expect statuses(["s"], 20, crowded) == ["??uuuuuuuuuuuuuuuuuu"]
 }
 
-test "a displaced probe that can't be stopped doesn't hold up the next one" {
-  expect statuses(["LLd"], 3, crowded) == ["??d"]
+test "a displaced probe that can't be stopped doesn't hold up the next one, if there are files" {
+  expect statuses(["LLd"], 3, Timing { ..crowded, share: Share { limit: 2, room: 3 } }) == ["??d"]
+}
+
+test "if there are none, the newest probe starts as soon as an earlier one has ended" {
+  // The first probe answers at 4.25s, and the one that has waited since 4s then finds it down.
+  expect statuses(["LLd"], 5, crowded) == ["????d"]
+  expect Probes.count("LLd") == 3
 }
 
 table Trouble  | letter: Str {
@@ -90,9 +96,9 @@ test "however probes hang or resist a stop, they fit in the files and delay no o
   quarters: Quarters,
 ) {
   timeout = 250ms * quarters
-  probes_per_link = probe_program.probes_per_link(open_files, 3, 1s, timeout) else return
+  share = probe_program.share_per_link(open_files, 3, 1s, timeout) else return
   names = [first, second].map(script => script.map(trouble => trouble.letter).join(""))
-  pace = Timing { interval: 1s, timeout, probes_per_link }
+  pace = Timing { interval: 1s, timeout, share }
   expect statuses(names + ["ud".repeat(7)], 14, pace)[2] == "ud".repeat(7)
   expect 16 + 4 * Probes.most_open() <= open_files
 }
@@ -125,7 +131,7 @@ test "a first probe that's late to say it can't be made fails the run only if no
 test "stopping ends hung probes at once, and isn't a drop" {
   sim.set_max_delay(0ms)
   start = Clock.monotonic()
-  with Board = Links.new(1, policy, timing.probes_per_link) {
+  with Board = Links.new(1, policy, timing.share) {
     tasks.limit_waits(2.5s, () => run(["uh"], timing))
     expect Board.read_links()[0].answers()
   }

@@ -4,24 +4,35 @@
 // One place is for the probe that's being given its whole timeout, and one is for the newest.
 pub type Limit = Int where it >= 2
 
+pub type Room = Int where it >= 1
+
+// A link may have `limit` probes that are wanted, and has the files for `room`. A probe that has
+// been told to stop keeps its files until it has really ended.
+pub data Share { limit: Limit, room: Room }
+
 pub type Running {
   pub readonly limit: Limit,
+  pub readonly room: Room,
   pub readonly probes: List<Int> = [],     // in the order that they began
   pub readonly displaced: List<Int> = [],  // told to stop, and not yet ended
+  pub readonly admitted: List<Int> = [],   // allowed to open files, and not yet ended
 }
-  claim @probes.size <= @limit
+  claim @probes.size <= @limit and @admitted.size <= @room
 
-pub fn Running.new(limit: Limit) -> Running {
-  claim result.limit == limit and result.probes.is_empty()
+  // A probe waits only while its own link's room is full.
+  claim @admitted.size == @room or every probe in @probes { @admitted.has(probe) }
 
-  Running { limit }
+pub fn Running.new(share: Share) -> Running {
+  claim result.limit == share.limit and result.room == share.room and result.probes.is_empty()
+
+  Running { limit: share.limit, room: share.room }
 }
 
-// Adds a probe. If there's no room, an earlier one is displaced and has to be stopped.
+// Adds a probe. At the limit, an earlier one is displaced and has to be stopped.
 // `newest_result` is the number of the latest probe that has a result.
 pub fn Running.begin(edit self, probe: Int, newest_result: Int) {
-  // A new probe never has to wait, and it displaces just one other, and only at the limit.
-  claim @limit == old @limit and @probes.last() == probe
+  // A new probe is always taken, and it displaces just one other, and only at the limit.
+  claim @limit == old @limit and @room == old @room and @probes.last() == probe
   claim if old @probes.size < @limit {
     @probes == old @probes + [probe]
   } else {
@@ -36,6 +47,7 @@ pub fn Running.begin(edit self, probe: Int, newest_result: Int) {
 
   // No probe is lost track of.
   claim every each in old @probes { @probes.has(each) or @displaced.has(each) }
+  claim every each in old @admitted { @admitted.has(each) }
 
   if @probes.size == @limit {
     position = if @probes[0] <= newest_result { 0 } else { 1 }
@@ -43,11 +55,25 @@ pub fn Running.begin(edit self, probe: Int, newest_result: Int) {
   }
 
   @probes.push(probe)
+  admit(edit @admitted, @probes, @room)
 }
 
 pub fn Running.end(edit self, probe: Int) {
-  claim @limit == old @limit and @probes == (old @probes).filter(each => each != probe)
+  claim @limit == old @limit and @room == old @room
+  claim @probes == (old @probes).filter(each => each != probe)
+
+  // No other probe's files are given away.
+  claim every each in old @admitted { each == probe or @admitted.has(each) }
 
   @probes.retain(each => each != probe)
   @displaced.retain(each => each != probe)
+  @admitted.retain(each => each != probe)
+  admit(edit @admitted, @probes, @room)
+}
+
+// Fills the room with the probes that have waited longest, so that they start in order.
+fn admit(edit admitted: List<Int>, probes: [Int], room: Room) {
+  for probe in probes {
+    if admitted.size < room { admitted.push_unique(probe) }
+  }
 }
