@@ -23,7 +23,8 @@ pub type Running {
   claim @admitted.size == @room or every probe in @probes { @admitted.has(probe) }
 
 pub fn Running.new(share: Share) -> Running {
-  claim result.limit == share.limit and result.room == share.room and result.probes.is_empty()
+  claim result.limit == share.limit and result.room == share.room
+  claim result.probes.is_empty() and result.displaced.is_empty()
 
   Running { limit: share.limit, room: share.room }
 }
@@ -45,6 +46,16 @@ pub fn Running.begin(edit self, probe: Int, newest_result: Int) {
     @probes.has(oldest)
   }
 
+  // Only a probe that has left the list is told to stop, and it's one that was on it.
+  claim if old @probes.size < @limit {
+    @displaced == old @displaced
+  } else {
+    any i in 0..@limit {
+      @displaced == old @displaced + [(old @probes)[i]]
+        and @probes == (old @probes)[..i] + (old @probes)[i + 1..] + [probe]
+    }
+  }
+
   // No probe is lost track of.
   claim every each in old @probes { @probes.has(each) or @displaced.has(each) }
   claim every each in old @admitted { @admitted.has(each) }
@@ -61,6 +72,7 @@ pub fn Running.begin(edit self, probe: Int, newest_result: Int) {
 pub fn Running.end(edit self, probe: Int) {
   claim @limit == old @limit and @room == old @room
   claim @probes == (old @probes).filter(each => each != probe)
+  claim @displaced == (old @displaced).filter(each => each != probe)
 
   // No other probe's files are given away.
   claim every each in old @admitted { each == probe or @admitted.has(each) }
