@@ -65,6 +65,13 @@ timeout 1 cat /dev/zero >&3 || true
 start 2> pipe
 check
 
+# The same, with a probe that leaves a process behind.
+start 2> pipe
+wait_for grep -q 'use lte' out
+play lte 'sleep 60 & touch left'
+wait_for test -e left
+check
+
 # A fault in the setup still ends the program, though it can't say why.
 timeout 20 "$PROGRAM" --probe missing/sh --half-life 1m --suppress 2 --reuse 1 a 2> pipe \
   && code=0 || code=$?
