@@ -1,0 +1,78 @@
+#!/usr/bin/env python3
+# Tests that whatever a probe does, the built program, $PROGRAM, judges it by how it ends, keeps
+# probing another link at its pace, stops cleanly, and leaves nothing running. Standard error is a
+# full pipe throughout. It runs in an empty folder.
+import os
+import subprocess
+import time
+from pathlib import Path
+
+# What a probe does, and what should be announced. `note` records a process that has to be killed.
+PROBES = [
+    ("use", "sleep 60 & note $!"),
+    ("use", "setsid sleep 60 & note $!"),
+    ("use", "head -c 2000000 /dev/zero >&2"),
+    ("withdraw", "sleep 60 & note $!; exit 1"),
+    ("withdraw", "sleep 60 & note $!; kill -KILL $$"),
+    ("withdraw", "note $$; exec sleep 60"),
+    ("withdraw", "note $$; kill -STOP $$"),
+    ("withdraw", "trap '' TERM; setsid sleep 60 & note $!; wait"),
+]
+
+
+def lines(name):
+    return Path(name).read_text().splitlines()
+
+
+def wait_for(what, is_true):
+    deadline = time.monotonic() + 10
+    while not is_true():
+        assert time.monotonic() < deadline, f"still not true: {what}"
+        time.sleep(0.01)
+
+
+def is_running(pid):
+    try:
+        return Path(f"/proc/{pid}/stat").read_text().split()[2] != "Z"
+    except OSError:
+        return False
+
+
+def full_pipe():
+    _, pipe = os.pipe()
+    os.set_blocking(pipe, False)
+    os.write(pipe, bytes(1 << 20))
+    os.set_blocking(pipe, True)
+    return pipe
+
+
+def heard():
+    return sorted(line.split()[1:3] for line in lines("out"))
+
+
+def check(action, script):
+    print(script, flush=True)
+    Path("good").write_text("echo >> rounds")
+    Path("unruly").write_text(f"note() {{ echo $1 >> pids; }}; {script}")
+    for name in ["rounds", "pids"]:
+        Path(name).write_text("")
+
+    # The probe program is the shell, so each link is played by the script of its name.
+    options = "--half-life 1m --suppress 1500 --reuse 750 --interval 50ms --timeout 1s"
+    command = [os.environ["PROGRAM"], "--probe", "/bin/sh", *options.split(), "unruly", "good"]
+    damper = subprocess.Popen(command, stdout=open("out", "w"), stderr=full_pipe())
+    try:
+        wait_for("both links are announced", lambda: len(heard()) >= 2)
+        rounds = len(lines("rounds"))
+        wait_for("the good link is probed", lambda: len(lines("rounds")) >= rounds + 20)
+        damper.terminate()
+        assert damper.wait(1.9) == 0
+    finally:
+        damper.kill()
+
+    assert heard() == sorted([[action, "unruly"], ["use", "good"]]), heard()
+    wait_for("the probes are gone", lambda: not any(map(is_running, lines("pids"))))
+
+
+for action, script in PROBES:
+    check(action, script)
