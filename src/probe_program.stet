@@ -64,6 +64,10 @@ pub ProbeProgram is Prober {
       :failed(cause) => return :not_made("{@program.text()} didn't start: {cause}")
     }
 
+    // A wait that reaps the child has the runtime log whatever it left behind, which doesn't go
+    // through our backlog. Dropping the child reaps it without a word.
+    Exec.defer_reaping(child, true)
+
     // After a cancel, dropping the child kills it. It gets no grace period, so it can't hold up a
     // shutdown.
     match exec.wait_for_end(child) {
