@@ -2,12 +2,14 @@
 # Tests that whatever a probe does, the built program, $PROGRAM, judges it by how it ends, keeps
 # probing another link at its pace, stops cleanly, and leaves nothing running. Standard error is a
 # full pipe throughout. It runs in an empty folder.
+import ctypes
 import os
 import subprocess
 import time
 from pathlib import Path
 
-# What a probe does, and what should be announced. `note` records a process that has to be killed.
+# What a probe does, and what should be announced. `note` records a process that has to be killed,
+# and `hold` makes one outlast a kill, as it would under sudo or on a dead mount.
 PROBES = [
     ("use", "sleep 60 & note $!"),
     ("use", "setsid sleep 60 & note $!"),
@@ -17,7 +19,34 @@ PROBES = [
     ("withdraw", "note $$; exec sleep 60"),
     ("withdraw", "note $$; kill -STOP $$"),
     ("withdraw", "trap '' TERM; setsid sleep 60 & note $!; wait"),
+    ("withdraw", "hold $$; exec sleep 60"),
 ]
+
+HELPERS = """
+note() { echo $1 >> pids; }
+hold() { note $1; echo $1 >> to_hold; until [ -e held.$1 ]; do sleep 0.01; done; }
+"""
+
+PTRACE_SEIZE = 0x4206
+libc = ctypes.CDLL(None)
+
+
+# Once a process is traced, its parent can't see it end until the tracer has, and we never look.
+def trace(pid):
+    return libc.ptrace(PTRACE_SEIZE, pid, None, None) == 0
+
+
+def can_trace():
+    with subprocess.Popen(["sleep", "60"]) as child:
+        is_traced = trace(child.pid)
+        child.kill()
+    return is_traced
+
+
+def hold_those_asking():
+    for pid in lines("to_hold"):
+        if trace(int(pid)):
+            Path(f"held.{pid}").touch()
 
 
 def lines(name):
@@ -28,6 +57,7 @@ def wait_for(what, is_true):
     deadline = time.monotonic() + 10
     while not is_true():
         assert time.monotonic() < deadline, f"still not true: {what}"
+        hold_those_asking()
         time.sleep(0.01)
 
 
@@ -53,8 +83,8 @@ def heard():
 def check(action, script):
     print(script, flush=True)
     Path("good").write_text("echo >> rounds")
-    Path("unruly").write_text(f"note() {{ echo $1 >> pids; }}; {script}")
-    for name in ["rounds", "pids"]:
+    Path("unruly").write_text(HELPERS + script)
+    for name in ["rounds", "pids", "to_hold"]:
         Path(name).write_text("")
 
     # The probe program is the shell, so each link is played by the script of its name.
@@ -66,7 +96,9 @@ def check(action, script):
         rounds = len(lines("rounds"))
         wait_for("the good link is probed", lambda: len(lines("rounds")) >= rounds + 20)
         damper.terminate()
-        assert damper.wait(1.9) == 0
+
+        # The runtime gives up on what it can't kill after a second.
+        assert damper.wait(2.9 if "hold" in script else 1.9) == 0
     finally:
         damper.kill()
 
@@ -75,4 +107,7 @@ def check(action, script):
 
 
 for action, script in PROBES:
+    if "hold" in script and not can_trace():
+        Path(os.environ["SKIP_FILE"]).write_text("unkillable probes need ptrace")
+        break
     check(action, script)
