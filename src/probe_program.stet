@@ -48,6 +48,11 @@ pub data ProbeProgram { program: cli.Setting, errors: net.ConnId }
 
 pub ProbeProgram is Prober {
   fn probe(self, name: Str) -> Prober.probe {
+    // Dropping a child that's still running would stop every other task until it had ended.
+    claim after exec.start(_, _) returned :started(_) {
+      exec.wait_for_end returned :exited(_) | :killed(_)
+    }
+
     options = exec.Start {
       // Standard output is only for announcements, so the program's is discarded.
       error: :conn(@errors),

@@ -20,6 +20,8 @@ PROBES = [
     ("withdraw", "note $$; kill -STOP $$"),
     ("withdraw", "trap '' TERM; setsid sleep 60 & note $!; wait"),
     ("withdraw", "hold $$; exec sleep 60"),
+    ("withdraw", "setsid sleep 60 & hold $!; wait"),
+    ("use", "sleep 60 & hold $!"),
 ]
 
 HELPERS = """
@@ -88,7 +90,8 @@ def check(action, script):
         Path(name).write_text("")
 
     # The probe program is the shell, so each link is played by the script of its name.
-    options = "--half-life 1m --suppress 1500 --reuse 750 --interval 50ms --timeout 1s"
+    timeout = "1h" if action == "use" else "1s"
+    options = f"--half-life 1m --suppress 1500 --reuse 750 --interval 50ms --timeout {timeout}"
     command = [os.environ["PROGRAM"], "--probe", "/bin/sh", *options.split(), "unruly", "good"]
     damper = subprocess.Popen(command, stdout=open("out", "w"), stderr=full_pipe())
     try:
