@@ -2,6 +2,7 @@
 import cli
 import exec
 import net
+import tasks
 import ./penalty { Period }
 import ./probing { Prober }
 import ./running { Share }
@@ -73,13 +74,22 @@ pub ProbeProgram is Prober {
     // through our backlog. Dropping the child reaps it without a word.
     Exec.defer_reaping(child, true)
 
-    // After a cancel, dropping the child kills it. It gets no grace period, so it can't hold up a
-    // shutdown.
     match exec.wait_for_end(child) {
       :exited(0) => :answered
       :exited(_) | :killed(_) => :no_answer
-      :timed_out => :canceled
+      :timed_out => {
+        kill(child)
+        :canceled
+      }
       :gone => panic("nothing else waits for a probe")
     }
   }
+}
+
+// Kills a probe with no grace period, and lets other tasks run until it has ended. That's at most a
+// second even if it can't be killed, since the runtime then gives up on it.
+fn kill(child: exec.Child) {
+  _ = Exec.signal(child, :kill, true)  // This fails if it has just ended.
+  :exited(_) | :killed(_) = tasks.uncanceled(forever, () => exec.wait_for_end(child))
+    else panic("a wait that can't be canceled sees the probe end")
 }
