@@ -16,7 +16,7 @@ wait_for() {
 cat > probe <<'END'
 #!/bin/sh
 echo $$ >> "$1.pids"
-[ "$1" = good ] || exec sleep 120
+case $1 in hung*) exec sleep 120 ;; esac
 END
 chmod +x probe
 
@@ -56,4 +56,16 @@ timeout 1 cat /dev/zero >&3 || true
 start --interval 50ms good > pipe
 wait_for was_probed good 10
 stop
+
+# A reader takes a little of many waiting announcements, and stalls again. It gets no part of a line.
+rm ./*.pids
+start --interval 1h $(seq -f good%0200g 200) good > pipe
+wait_for was_probed good 1
+sleep 0.5
+head -c 20000 <&3 > /dev/null
+sleep 0.5
+stop
+exec 4< pipe 3<&-
+tr -d '\0' <&4 > out
+[ "$(tail -c 11 out)" = ' penalty=0' ]
 trap - EXIT
