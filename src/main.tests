@@ -89,6 +89,21 @@ test "an announcement has the time, and the probe's own output is left out" {
   })
 }
 
+type LinkCount = Int where 1 <= it <= 12
+
+// A pipe takes all of a short write or none of it, so this is what keeps a line from being cut.
+test "however many links change together, each write is one whole line" (count: LinkCount) {
+  with_tool(() => {
+    links = List.filled_by(count, i => "link{i}")
+    for link in links { play(link, hangs) }
+    tool = start(links.join(" "))
+    wait(3s)
+    expect heard(tool).size == count
+    expect Stdout.write_unbuffered.calls.map(call => call.args.data.utf8_lossy())
+      == tool.stdout().lines().map(line => "{line}\n")
+  })
+}
+
 test "a probe's standard error is passed on" {
   with_tool(() => {
     play("fiber", Script { steps: [:stderr("no route to host\n")], code: 1 })
