@@ -42,8 +42,9 @@
   link as it was, since it says nothing about the link. So is a first probe, if a later one of
   that link already has a result.
 - A probe's standard output is discarded, and its standard error is passed on through a pipe.
-- Announcements that a blocked standard output has taken only part of get 2 s to finish at a
-  shutdown. If they don't, the exit code is 101.
+- Announcements that a blocked standard output hasn't taken are dropped at a shutdown. A pipe gets
+  whole lines only, up to 4 KiB each. If a terminal has taken part of a line, the rest gets 2 s, and
+  if that isn't enough, the exit code is 101.
 - Up to 1 MiB of messages wait for a standard error that's behind. Later ones are dropped until it
   has caught up, and then a line says how many bytes were. At exit they get 250 ms more.
 - A probe that times out before its program has started counts as unanswered.

@@ -61,6 +61,11 @@ fn report(exit_code: u8, message: LogLine) -> u8 {
   exit_code
 }
 
+// A pipe takes all of a short write or none of it, so a shutdown can't leave half a line there.
+fn write_lines(lines: Str) {
+  for line in lines.lines() { io.write_stdout("{line}\n") }
+}
+
 fn watch(options: Options, timing: Timing, probe_errors: net.ConnId) -> u8 {
   // These would block every probe, and a shutdown, while their reader is behind.
   claim never uses Log
@@ -74,7 +79,7 @@ fn watch(options: Options, timing: Timing, probe_errors: net.ConnId) -> u8 {
   }
 
   with Prober = ProbeProgram { program: options.probe, errors: probe_errors } {
-    monitor.run(options.links, policy, timing, lines => io.write_stdout(lines)) catch e {
+    monitor.run(options.links, policy, timing, write_lines) catch e {
       return match e {
         CannotProbe(problem) => report(2, "flapdamp: {problem}")
         io.Error { reason: :canceled, .. } => 0  // A signal came while nobody was reading.
