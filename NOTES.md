@@ -11,9 +11,17 @@
   system does. Here a new probe still starts on time and displaces an earlier one, as README.md
   says. The cost falls only on replies that take longer than (limit - 1) intervals. Some of those
   are missed, so such a link's drop or recovery can be noticed up to one timeout late, and a single
-  hung probe of it can be a drop.
+  hung probe of it can be a drop, even for the last link. With `--interval 100ms --timeout 5s` and
+  replies that take 2 s, that withdrew a link for 4 s. The alternative is to drop the cap of 16.
 - **Should it start if there are too few open files for rule 6?** Here it refuses, rather than run
-  until the day that several links hang.
+  until the day that several links hang. It doesn't count files that it inherits, though. With more
+  than three of those and a tight limit, hung probes can still keep another link from being probed.
+- **May the probe program be on a disk that can hang?** Here it mustn't be, or rule 6 fails. If a
+  probe is stopped while its program is still being loaded, the runtime holds everything up for a
+  second. With five or more of those, a shutdown ends by its signal after about 6 s, and not with 0.
+- **Should a link stay in use while its probes can't be started?** Here it does, for as long as that
+  lasts, so a link that dies meanwhile isn't withdrawn. The alternative is to count those probes as
+  failures, which would withdraw every link if the probe program went missing.
 
 ## Rules that must always hold
 1. While any link answers, the office has one in use. The last link that answers is never
