@@ -74,7 +74,8 @@ pub fn Running.end(edit self, probe: Int) {
   claim @probes == (old @probes).filter(each => each != probe)
   claim @displaced == (old @displaced).filter(each => each != probe)
 
-  // No other probe's files are given away.
+  // Its files are given back, and no other probe's are.
+  claim not @admitted.has(probe)
   claim every each in old @admitted { each == probe or @admitted.has(each) }
 
   @probes.retain(each => each != probe)
