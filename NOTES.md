@@ -18,7 +18,7 @@
   than three of those and a tight limit, hung probes can still keep another link from being probed.
 - **May the probe program be on a disk that can hang?** Here it mustn't be, or rule 6 fails. If a
   probe is stopped while its program is still being loaded, the runtime holds everything up for a
-  second. With five or more of those, a shutdown ends by its signal after about 6 s, and not with 0.
+  second. With several of those, a shutdown ends by its signal after about 6 s, and not with 0.
 - **Should a link stay in use while its probes can't be started?** Here it does, for as long as that
   lasts, so a link that dies meanwhile isn't withdrawn. The alternative is to count those probes as
   failures, which would withdraw every link if the probe program went missing.

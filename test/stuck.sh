@@ -57,7 +57,7 @@ start --interval 50ms good > pipe
 wait_for was_probed good 10
 stop
 
-# A reader takes a little of many waiting announcements, and stalls again. It gets no part of a line.
+# A reader takes some of many waiting announcements, and stalls again. It gets only whole lines.
 rm ./*.pids
 start --interval 1h $(seq -f good%0200g 200) good > pipe
 wait_for was_probed good 1
