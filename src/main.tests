@@ -77,6 +77,24 @@ test "each of the administrator's numbers has its own effect" {
   })
 }
 
+fn answers_after(delay: Duration) -> Script { Script { steps: [:sleep(delay)] } }
+
+// Gives a link's next probes a script each.
+fn play_in_turn(link: Str, scripts: [Script]) {
+  for script in scripts { Exec.register_once("check", script, [link]) }
+}
+
+test "the only link stays in use if every third probe hangs and the others are slow" {
+  // A real reply takes a little over its 2s.
+  slow = answers_after(each(2s, 2.05s, 2.15s))
+  with_tool(() => {
+    play_in_turn("fiber", List.filled_by(450, i => if i % 3 == 2 { hangs } else { slow }))
+    tool = start("--interval {each("100ms", "400ms")} --timeout 5s fiber")
+    wait(40s)
+    expect heard(tool) == ["use fiber answering"]
+  })
+}
+
 test "an announcement has the time, and the probe's own output is left out" {
   with_tool(() => {
     play("fiber", Script { steps: [:stdout("64 bytes from somewhere\n")] })
