@@ -95,6 +95,33 @@ test "the only link stays in use if every third probe hangs and the others are s
   })
 }
 
+// A timeout of up to 64 intervals, and how much of it each probe takes, where none is a hang.
+type Intervals = Int where 0 <= it <= 63
+type Percent = Int where 0 <= it <= 95
+type Replies = List<Percent?> where 1 <= it.size <= 6
+
+test "at any pace, a probe is killed when its timeout is over, and never sooner" (
+  intervals: Intervals,
+  replies: Replies,
+) {
+  with_tool(() => {
+    timeout = 1s * intervals + 500ms
+    played = List.filled_by(71, i => replies[i % replies.size])
+    play_in_turn("fiber", played.map(reply => {
+      if reply is some(percent) { answers_after(timeout * percent / 100) } else { hangs }
+    }))
+
+    _ = start("--interval 1s --timeout {timeout.ms()}ms fiber")
+    wait(250ms)
+    for second in 0..70 {
+      overdue = played[..max(second - intervals, 0)]
+      expect Exec.calls.size == second + 1
+      expect Exec.signals.size == overdue.count(reply => reply is none)
+      wait(1s)
+    }
+  })
+}
+
 test "an announcement has the time, and the probe's own output is left out" {
   with_tool(() => {
     play("fiber", Script { steps: [:stdout("64 bytes from somewhere\n")] })
