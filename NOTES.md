@@ -7,12 +7,6 @@
   outage leaves no link in use, and the first link to answer again is used at once.
 - **Should a suppression have a ceiling?** The spec gives none, so there's none. Every doubling of
   a link's penalty keeps it out for one more half-life.
-- **What gives way when a link's hung probes reach their limit?** The spec has no limit, but the
-  system does. Here a new probe still starts on time and displaces an earlier one, as README.md
-  says. The cost falls only on replies that take longer than (limit - 1) intervals. Some of those
-  are missed, so such a link's drop or recovery can be noticed up to one timeout late, and a single
-  hung probe of it can be a drop, even for the last link. With `--interval 100ms --timeout 5s` and
-  replies that take 2 s, that withdrew a link for 4 s. The alternative is to drop the cap of 16.
 - **Should it start if there are too few open files for rule 6?** Here it refuses, rather than run
   until the day that several links hang. It doesn't count files that it inherits, though. With more
   than three of those and a tight limit, hung probes can still keep another link from being probed.
@@ -34,9 +28,12 @@
    change is announced, once.
 5. A late reply never overrides a newer result.
 6. A hung probe never delays another link's probe, or prevents a shutdown, however many of them
-   hang. It delays its own link's only while it's being killed, and the link has no files to spare.
+   hang. It delays its own link's only if probes that were being killed have left that link no files
+   to spare.
 7. A standard output or standard error that nobody reads holds up neither the probes nor a
    shutdown, and a blocked standard error holds up no announcement.
+8. A probe that has started is stopped only by its own timeout or a shutdown, so no reply that comes
+   in time is lost.
 
 ## Other rules
 - A drop is a change from answering to not answering. A long outage is one drop, and a link that
@@ -49,6 +46,8 @@
 - After the first round, a probe that can't be started is logged on standard error and leaves its
   link as it was, since it says nothing about the link. So is a first probe, if a later one of
   that link already has a result.
+- While one of a link's probes waits for files, that link's later ones are skipped. Its timeout
+  begins when the wait is over.
 - A probe's standard output is discarded, and its standard error is passed on through a pipe.
 - Announcements that a blocked standard output hasn't taken are dropped at a shutdown. A pipe gets
   whole lines only, up to 4 KiB each. If a terminal has taken part of a line, the rest gets 2 s, and

@@ -2,7 +2,7 @@
 import tasks
 import ./link { Link, Verdict }
 import ./penalty { Policy }
-import ./running { Running, Share }
+import ./running { Room, Running }
 
 const status_changed = tasks.Notify.new()
 const probes_changed = tasks.Notify.new()  // Each link has a key that's derived from this one.
@@ -10,7 +10,6 @@ const probes_changed = tasks.Notify.new()  // Each link has a key that's derived
 pub shared port Board = Links {
   begin_round,
   begin_probe,
-  is_displaced,
   is_admitted,
   end_probe,
   record,
@@ -27,11 +26,11 @@ pub type Links {
   is_unread: Bool = false,
 }
 
-pub fn Links.new(count: Size, policy: Policy, share: Share) -> Links {
+pub fn Links.new(count: Size, policy: Policy, room: Room) -> Links {
   Links {
     policy,
     links: List.filled(count, Link.new()),
-    running: List.filled(count, Running.new(share)),
+    running: List.filled(count, Running.new(room)),
   }
 }
 
@@ -41,13 +40,9 @@ fn Links.begin_round(edit self) -> Int {
   @rounds
 }
 
-fn Links.begin_probe(edit self, position: Int, probe: Int) {
-  @running[position].begin(probe, @links[position].newest_probe)
-  probes_changed.derive(position).wake_all()
-}
-
-fn Links.is_displaced(self, position: Int, probe: Int) -> Bool {
-  @running[position].displaced.has(probe)
+// Returns false if the probe is to be skipped.
+fn Links.begin_probe(edit self, position: Int, probe: Int) -> Bool {
+  @running[position].begin(probe)
 }
 
 fn Links.is_admitted(self, position: Int, probe: Int) -> Bool {
@@ -83,18 +78,7 @@ pub fn wait_for_news(timeout: Duration) {
   _ = status_changed.wait_until(timeout, () => Board.has_news())
 }
 
-// Waits until a newer probe has taken this one's place. Returns false if the time is up first, or
-// the task is canceled.
-pub fn wait_until_displaced(position: Int, probe: Int, timeout: Duration) -> Bool {
-  probes_changed.derive(position).wait_until(timeout, () => Board.is_displaced(position, probe))
-}
-
-// Waits until the link has the files for this probe. Returns false if it's displaced first, or the
-// task is canceled.
+// Waits until the link has the files for this probe. Returns false if the task is canceled first.
 pub fn wait_for_room(position: Int, probe: Int) -> Bool {
-  is_decided = probes_changed.derive(position).wait_until(forever, () => {
-    Board.is_admitted(position, probe) or Board.is_displaced(position, probe)
-  })
-
-  is_decided and not Board.is_displaced(position, probe)
+  probes_changed.derive(position).wait_until(forever, () => Board.is_admitted(position, probe))
 }

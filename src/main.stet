@@ -98,9 +98,16 @@ fn main() -> u8 {
   }
 
   Options { interval, timeout, .. } = options
-  share = probe_program.share_per_link(open_file_limit(), options.links.size, interval, timeout)
-    else return io.report(2, "flapdamp: the limit on open files is too low for this many links")
-  timing = Timing { interval, timeout, share }
+  need = probing.need(interval, timeout)
+  room = probe_program.room_per_link(open_file_limit(), options.links.size, need) else {
+    enough = probe_program.files_needed(options.links.size, need)
+    return io.report(
+      2,
+      "flapdamp: the limit on open files is too low, and `ulimit -n {enough}` would do",
+    )
+  }
+
+  timing = Timing { interval, timeout, room }
 
   :ok(from_probes, probe_errors) =
     Exec.pipe() else return io.report(2, "flapdamp: can't make a pipe for the probes")

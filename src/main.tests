@@ -161,7 +161,7 @@ test "a probe's standard error is passed on" {
 test "a signal stops it promptly while probes hang, and withdraws nothing" {
   with_tool(() => {
     play("fiber", answers)
-    tool = start("--timeout 1h fiber")
+    tool = start("--timeout 5m fiber")
     wait(1s)
     play("fiber", hangs)
     wait(1m)

@@ -10,7 +10,7 @@ import ./routes { Change, Routes }
 // Runs until it's canceled. `print` is given whole lines. If it's slow, the probes go on, and the
 // next announcements are of the routes as they should be by then.
 pub fn run<E>(names: [Text], policy: Policy, timing: Timing, print: fn(Str) fails E) {
-  with Board = Links.new(names.size, policy, timing.share) {
+  with Board = Links.new(names.size, policy, timing.room) {
     _ = tasks.all(() => announce_changes(names, policy, print), () => probing.run(names, timing))
   }
 }

@@ -3,11 +3,11 @@ import sim
 import ./fake_links { Counter, FakeLinks, Probes }
 import ./messages { Backlog, Messages }
 import ./probing { Timing }
-import ./running { Share }
+import ./running
 
 // Two drops close together suppress a link, for about 13s.
 const policy = Policy { per_drop: 1000, half_life: 10s, suppress_above: 1500, reuse_below: 750 }
-const timing = Timing { interval: 1s, timeout: 2.5s, share: Share { limit: 3, room: 16 } }
+const timing = Timing { interval: 1s, timeout: 2.5s, room: 16 }
 
 with Probes = Counter {}, probing.Prober = FakeLinks {}, Messages = Backlog.new()
 
@@ -107,10 +107,10 @@ table Beat   | letter: Str | answers: Bool | ticks: Int {
   after_time | "L"         | true          | 34
 }
 
-data Pace { timeout_ticks: Int, probes_per_link: running.Limit }
+data Pace { timeout_ticks: Int, room: running.Room }
 
-const roomy = Pace { timeout_ticks: 22, probes_per_link: 16 }
-const crowded = Pace { timeout_ticks: 46, probes_per_link: 2 }
+const roomy = Pace { timeout_ticks: 22, room: 16 }
+const crowded = Pace { timeout_ticks: 46, room: 6 }  // There's room for just a link's need.
 
 data Beats { a: Beat, b: Beat, c: Beat }
 type Timeline = List<Beats> where it.size <= 40
@@ -132,7 +132,6 @@ data ModelLink {
 fn ModelLink.points(self) -> F64 { @drop_ages.sum(age => 1000.0 * F64(0.5).pow(age / 10.0)) }
 
 fn ModelLink.begin_probe(edit self, beat: Beat, now: Int, pace: Pace) {
-  if @waiting.size == pace.probes_per_link { @waiting.remove(1) }
   @waiting.push(ModelProbe {
     ends_at: now + min(beat.ticks, pace.timeout_ticks),
     answers: beat.answers and beat.ticks < pace.timeout_ticks,
@@ -173,11 +172,7 @@ fn expect_as_modeled(timeline: [Beats], pace: Pace) {
   // Links with the same script need different names. The run ends before a digit is played.
   names = List.filled_by(3, i => "{scripts[i].map(beat => beat.letter).join("")}{i}")
 
-  paced = Timing {
-    interval: 1s,
-    timeout: tick * pace.timeout_ticks,
-    share: Share { limit: pace.probes_per_link, room: pace.probes_per_link },
-  }
+  paced = Timing { interval: 1s, timeout: tick * pace.timeout_ticks, room: pace.room }
 
   sim.set_max_delay(0ms)
   start = Clock.monotonic()
@@ -232,20 +227,21 @@ test "hung probes and late replies are routed as the model says" (
   expect_as_modeled(if has_flapped { all_flap + timeline } else { timeline }, roomy)
 }
 
-// A displaced probe that ignores a cancel would make the next one wait, which isn't modeled.
-table stoppable(beat: Beat) -> Beat {
-  :late_up    => :slow_up
-  :late_down  => :slow_down
-  :after_time => :hung
-  else        => beat
+// With this timeout, `after_time` would be in time, and could end together with a later probe.
+fn without_ties(beat: Beat) -> Beat {
+  if beat is :after_time { :hung } else { beat }
 }
 
-test "links at their limit of probes are routed as the model says" (
+test "links with no room to spare are routed as the model says" (
   timeline: Timeline,
   has_flapped: Bool,
 ) {
-  beats =
-    timeline.map(all => Beats { a: stoppable(all.a), b: stoppable(all.b), c: stoppable(all.c) })
+  beats = timeline.map(all => Beats {
+    a: without_ties(all.a),
+    b: without_ties(all.b),
+    c: without_ties(all.c),
+  })
+
   expect_as_modeled(if has_flapped { all_flap + beats } else { beats }, crowded)
 }
 

@@ -3,44 +3,34 @@ import cli
 import exec
 import net
 import tasks
-import ./penalty { Period }
 import ./probing { Prober }
-import ./running { Share }
+import ./running { Room }
 
 // Measured: a probe holds three open files, and one more as it starts. The rest of the program
 // holds about ten, and may have inherited a few.
 const files_per_probe = 4
 const reserved_files = 16
 
-// However many files there are, each probe also takes processes and memory.
-const max_probes_per_link = 16
+// The limit on open files that lets every link have `need` probes at once.
+pub fn files_needed(link_count: Size, need: Room) -> Int {
+  claim result == 16 + 4 * link_count * need
+
+  reserved_files + files_per_probe * link_count * need
+}
 
 // Shares the open files out equally, so that links that hang can't use up another link's. Returns
 // none if there are too few.
-pub fn share_per_link(
-  open_files: Size,
-  link_count: Size,
-  interval: Period,
-  timeout: Period,
-) -> Share? {
+pub fn room_per_link(open_files: Size, link_count: Size, need: Room) -> Room? {
   require link_count > 0
 
   // There are files for all the probes, even if every link hangs.
-  claim if result is some(share) {
-    share.limit <= 16 and 16 + 4 * link_count * share.room <= open_files
-  }
+  claim if result is some(room) { need <= room and 16 + 4 * link_count * room <= open_files }
 
-  // If probes can overlap, there's room for all that are wanted. Otherwise a new one could have to
-  // wait out a hung one's timeout.
-  claim if result is some(share) and timeout >= interval { share.limit <= share.room }
-
-  // It's only refused if the fewest probes that would do don't fit.
-  claim (result is none)
-    == (open_files < 16 + 4 * link_count * (if timeout < interval { 1 } else { 2 }))
+  // It's only refused if the links' needs don't fit.
+  claim (result is none) == (open_files < 16 + 4 * link_count * need)
 
   room = (open_files - reserved_files) / files_per_probe / link_count
-  if room < (if timeout < interval { 1 } else { 2 }) { return none }
-  Share { limit: room.clamp(2, max_probes_per_link), room }
+  if room < need { none } else { room }
 }
 
 // The probes' standard error goes to `errors`. If they shared this program's, and that was blocked,
@@ -66,7 +56,7 @@ pub ProbeProgram is Prober {
     child = match exec.start("{@program.setting()} {exec.any_argument(name)}", options) {
       :started(started) => started
       :not_runnable => return :not_made("{@program.text()} isn't a program")
-      :failed(:canceled) => return :canceled  // It timed out, or was displaced, as it started.
+      :failed(:canceled) => return :canceled  // It was stopped as it started.
       :failed(cause) => return :not_made("{@program.text()} didn't start: {cause}")
     }
 

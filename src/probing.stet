@@ -1,19 +1,26 @@
 // Probes every link at each interval, and records the verdicts on the board. Each probe has a task
-// of its own, so it never waits for another's answer. If a link has too many running, a new one
-// displaces an earlier one, and waits for that to end only if the link has no files to spare.
+// of its own, so it never waits for another's answer. Only its own timeout or a shutdown stops it.
 import tasks
 import ./board { Board }
 import ./link { Verdict }
 import ./messages
 import ./penalty { Period }
-import ./running { Share }
+import ./running { Room }
 
 // Tries one link. It may take any time, and is canceled when the answer is no longer wanted.
 pub port Prober {
   probe(name: Str) within forever -> answered | no_answer | not_made(LogLine)
 }
 
-pub data Timing { interval: Period, timeout: Period, share: Share }
+pub data Timing { interval: Period, timeout: Period, room: Room }
+
+// How many probes of one link can be running at once, if each hangs until its timeout.
+pub fn need(interval: Period, timeout: Period) -> Room {
+  // The oldest of them has timed out before one more is due, and no fewer would do.
+  claim (result - 1) * interval.micros() <= timeout.micros() < result * interval.micros()
+
+  timeout / interval + 1
+}
 
 // A probe couldn't be made at all, which says nothing about its link.
 pub data CannotProbe { name: Text, reason: LogLine }
@@ -45,7 +52,7 @@ pub fn run(names: [Text], timing: Timing) {
 }
 
 fn probe(position: Int, name: Str, round: Int, timeout: Duration) {
-  Board.begin_probe(position, round)
+  if not Board.begin_probe(position, round) { return }
   if not board.wait_for_room(position, round) {
     Board.end_probe(position, round)
     return
@@ -61,15 +68,14 @@ fn probe(position: Int, name: Str, round: Int, timeout: Duration) {
     :no_answer => record(position, round, false)
     :not_made(reason) => fail CannotProbe { name, reason }
     :malformed => fail CannotProbe { name, reason: "the probe broke" }
-    :timed_out | :canceled => {}  // It timed out, which is recorded, or it was displaced.
+    :timed_out | :canceled => {}  // It timed out, which is recorded.
   }
 }
 
 // Returns when the probe should be stopped. It records a timeout itself, so a probe that's slow to
-// stop can't hold that up. A displaced probe wasn't given its time, so it has no verdict.
+// stop can't hold that up.
 fn time_out(position: Int, round: Int, timeout: Duration) {
-  is_displaced = board.wait_until_displaced(position, round, timeout)
-  if not is_displaced and not tasks.is_canceled() { record(position, round, false) }
+  if tasks.sleep(timeout) is :woke and not tasks.is_canceled() { record(position, round, false) }
 }
 
 fn record(position: Int, round: Int, answered: Bool) {

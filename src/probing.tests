@@ -6,10 +6,13 @@ import ./penalty { Policy }
 import ./probe_program
 
 const policy = Policy { per_drop: 1000, half_life: 1m, suppress_above: 2000, reuse_below: 750 }
-const timing = Timing { interval: 1s, timeout: 2.5s, share: Share { limit: 3, room: 16 } }
+const timing = Timing { interval: 1s, timeout: 2.5s, room: 16 }
 
-// A link that hangs would have eleven probes running, but there's only room for two.
-const crowded = Timing { interval: 1s, timeout: 10.5s, share: Share { limit: 2, room: 2 } }
+// A link that hangs has eleven probes running, and there's room for no more.
+const crowded = Timing { interval: 1s, timeout: 10.5s, room: 11 }
+
+// There's room for a link's need, but probes that are slow to stop can fill it.
+const tight = Timing { interval: 1s, timeout: 1.5s, room: 2 }
 
 with Probes = Counter {}, Prober = FakeLinks {}, Messages = Backlog.new()
 
@@ -17,7 +20,7 @@ with Probes = Counter {}, Prober = FakeLinks {}, Messages = Backlog.new()
 fn statuses(names: [Text], seconds: Int, pace: Timing = timing) -> List<Text> {
   sim.set_max_delay(0ms)
   var seen: List<Text> = List.filled(names.size, "")
-  with Board = Links.new(names.size, policy, pace.share) {
+  with Board = Links.new(names.size, policy, pace.room) {
     _ = tasks.all(
       () => for second in 0..seconds {
         _ = tasks.sleep(if second == 0 { 750ms } else { 1s })
@@ -36,6 +39,14 @@ fn statuses(names: [Text], seconds: Int, pace: Timing = timing) -> List<Text> {
   seen
 }
 
+test need {
+  5s, 2s        => 1
+  1s, 1s        => 2
+  200ms, 700ms  => 4
+  100ms, 6399ms => 64
+  100ms, 6400ms => 65
+}
+
 test "each link is probed at every interval" {
   expect statuses(["uddu", "du"], 5) == ["udduu", "duuuu"]
 }
@@ -49,32 +60,39 @@ test "a hung probe delays neither another link nor its own link's next probe" {
 
 test "hung probes don't pile up, and each new one still starts on time" {
   expect statuses(["h", "udud"], 30, crowded)[1].starts_with("udud")
-  expect Probes.count("h") == 30 and Probes.most_hanging() == 2
+  expect Probes.count("h") == 30 and Probes.most_hanging() == 11
 }
 
-test "a link at its limit of probes times out no sooner and no later" {
+test "a link with no room to spare times out no sooner and no later" {
   expect statuses(["uh"], 13, crowded) == ["uuuuuuuuuuudd"]
 
   // The first probe is still hanging when the third begins its wait.
   expect statuses(["huh"], 14, crowded) == ["?uuuuuuuuuuudd"]
 }
 
-test "a link at its limit of probes is heard as soon as it answers" {
+test "a link with no room to spare is heard as soon as it answers" {
   expect statuses(["hhhhhu"], 7, crowded) == ["?????uu"]
 }
 
-test "a link whose every reply is slow is heard, though most of its probes are displaced" {
+test "a link whose every reply is slow is heard" {
   expect statuses(["s"], 20, crowded) == ["??uuuuuuuuuuuuuuuuuu"]
 }
 
-test "a displaced probe that can't be stopped doesn't hold up the next one, if there are files" {
-  expect statuses(["LLd"], 3, Timing { ..crowded, share: Share { limit: 2, room: 3 } }) == ["??d"]
+test "a probe that can't be stopped doesn't hold up the next one, if there are files" {
+  expect statuses(["LLu"], 3, Timing { ..tight, room: 3 }) == ["?du"]
 }
 
-test "if there are none, the newest probe starts as soon as an earlier one has ended" {
-  // The first probe answers at 4.25s, and the one that has waited since 4s then finds it down.
-  expect statuses(["LLd"], 5, crowded) == ["????d"]
-  expect Probes.count("LLd") == 3
+test "if there are none, one probe starts as soon as an earlier one has ended, and none piles up" {
+  // The first probe ends at 4.25s. The third has waited since 2s, so those at 3s and 4s are
+  // skipped.
+  expect statuses(["LLu"], 5, tight) == ["?dddu"]
+  expect Probes.count("LLu") == 3
+}
+
+test "a probe that has waited for room still gets its whole timeout" {
+  // The second probe starts at 4.25s and answers at 6.5s. Those that follow it hang.
+  pace = Timing { interval: 2s, timeout: 2.5s, room: 1 }
+  expect statuses(["Lsh"], 7, pace) == ["??ddddu"]
 }
 
 table Trouble  | letter: Str {
@@ -86,7 +104,7 @@ table Trouble  | letter: Str {
 }
 
 type Troubles = List<Trouble> where 1 <= it.size <= 12
-type OpenFiles = Int where 28 <= it <= 80
+type OpenFiles = Int where 28 <= it <= 120
 type Quarters = Int where 1 <= it <= 24
 
 test "however probes hang or resist a stop, they fit in the files and delay no other link" (
@@ -96,9 +114,9 @@ test "however probes hang or resist a stop, they fit in the files and delay no o
   quarters: Quarters,
 ) {
   timeout = 250ms * quarters
-  share = probe_program.share_per_link(open_files, 3, 1s, timeout) else return
+  room = probe_program.room_per_link(open_files, 3, need(1s, timeout)) else return
   names = [first, second].map(script => script.map(trouble => trouble.letter).join(""))
-  pace = Timing { interval: 1s, timeout, share }
+  pace = Timing { interval: 1s, timeout, room }
   expect statuses(names + ["ud".repeat(7)], 14, pace)[2] == "ud".repeat(7)
   expect 16 + 4 * Probes.most_open() <= open_files
 }
@@ -131,7 +149,7 @@ test "a first probe that's late to say it can't be made fails the run only if no
 test "stopping ends hung probes at once, and isn't a drop" {
   sim.set_max_delay(0ms)
   start = Clock.monotonic()
-  with Board = Links.new(1, policy, timing.share) {
+  with Board = Links.new(1, policy, timing.room) {
     tasks.limit_waits(2.5s, () => run(["uh"], timing))
     expect Board.read_links()[0].answers()
   }

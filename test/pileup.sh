@@ -34,19 +34,19 @@ start() {
   (
     ulimit -n "$1"
     shift
-    exec "$PROGRAM" --probe ./probe --half-life 1m --suppress 1500 --reuse 750 --timeout 1h "$@"
+    exec "$PROGRAM" --probe ./probe --half-life 1m --suppress 1500 --reuse 750 "$@"
   ) > out 2> err &
   damper=$!
 }
 
-# check FILES INTERVAL PROBES LINK...: fiber goes down after `hung` has had that many probes, which
-# is more than there are files for.
+# check FILES INTERVAL TIMEOUT PROBES LINK...: fiber goes down after `hung` has had that many probes,
+# which is more than there are files for.
 check() {
-  files=$1 interval=$2 probes=$3
-  shift 3
+  files=$1 interval=$2 timeout=$3 probes=$4
+  shift 4
   rm -f ./*.pids
   touch fiber.up lte.up
-  start "$files" --interval "$interval" "$@" fiber lte
+  start "$files" --interval "$interval" --timeout "$timeout" "$@" fiber lte
   wait_for grep -q 'use fiber' out
   wait_for was_probed hung "$probes"
   rm fiber.up
@@ -55,21 +55,21 @@ check() {
   wait $damper
   wait_for none_running
   cut -d ' ' -f 2-4 out | sort > heard
-  printf '%s\n' 'use fiber answering' 'use lte answering' 'withdraw fiber silent' | diff - heard
+  { printf 'use %s answering\n' fiber lte; printf 'withdraw %s silent\n' fiber "$@"; } | diff - heard
   diff /dev/null err
 }
 
 trap 'kill $damper 2> /dev/null || true' EXIT
 
-check 64 50ms 30 hung
-check 1024 10ms 350 hung
+check 64 200ms 700ms 17 hung
+check 1024 20ms 1270ms 260 hung
 
 # Six links are the most that fit, and a seventh is refused.
-check 64 100ms 15 hung hung2 hung3 hung4
-start 64 a b c d e f g
+check 64 400ms 700ms 5 hung hung2 hung3 hung4
+start 64 --interval 400ms --timeout 700ms a b c d e f g
 wait $damper && code=0 || code=$?
 [ $code -eq 2 ]
-grep -q 'limit on open files' err
+grep -q 'limit on open files.*ulimit -n 72' err
 
 # Twelve fit if each probe times out before the next begins, however little before.
 rm ./*.pids

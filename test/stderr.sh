@@ -26,7 +26,7 @@ start() {
   play lte 'seq 20000 >&2'
   : > out
   "$PROGRAM" --probe bin/sh --half-life 1m --suppress 1500 --reuse 750 --interval 100ms \
-    --timeout 1h fiber lte > out 3<&- &
+    --timeout 6s fiber lte > out 3<&- &
   damper=$!
 }
 

@@ -90,7 +90,7 @@ def check(action, script):
         Path(name).write_text("")
 
     # The probe program is the shell, so each link is played by the script of its name.
-    timeout = "1h" if action == "use" else "1s"
+    timeout = "3s" if action == "use" else "1s"
     options = f"--half-life 1m --suppress 1500 --reuse 750 --interval 50ms --timeout {timeout}"
     command = [os.environ["PROGRAM"], "--probe", "/bin/sh", *options.split(), "unruly", "good"]
     damper = subprocess.Popen(command, stdout=open("out", "w"), stderr=full_pipe())
