@@ -47,6 +47,9 @@ fn is_name(text: Str) -> Bool {
     and text.char_list().all(c => not c.is_space() and not c.is_unsafe_to_print())
 }
 
+// However many files there are, each probe also takes processes and memory.
+const max_need = 64
+
 // Long enough for an announcement that's being written to finish.
 const shutdown_grace = 5s
 
@@ -99,6 +102,12 @@ fn main() -> u8 {
 
   Options { interval, timeout, .. } = options
   need = probing.need(interval, timeout)
+  if need > max_need {
+    return cli.report(
+      cli.invalid("flapdamp", "--timeout has to be less than {max_need} times --interval")
+    )
+  }
+
   room = probe_program.room_per_link(open_file_limit(), options.links.size, need) else {
     enough = probe_program.files_needed(options.links.size, need)
     return io.report(

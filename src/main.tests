@@ -231,6 +231,31 @@ test "a wrong command line is refused before any probe" {
   })
 }
 
+test "a link that would need more than 64 probes at once is refused before any probe" {
+  with_tool(() => {
+    settings = each(
+      "--interval 100ms --timeout 6400ms fiber",
+      "--interval 31ms fiber",
+      "--timeout 320s fiber lte",
+      "--interval 1us --timeout 100000h fiber",
+    )
+    expect_refused("{numbers} {settings}", "--timeout has to be less than 64 times --interval")
+    expect Exec.calls.is_empty()
+  })
+}
+
+test "a need of up to 64 is accepted, and gets as far as the probe program" {
+  with_tool(() => {
+    Exec.only_scripts = true
+    settings = each(
+      "--interval 100ms --timeout 6399ms fiber",
+      "--interval 32ms fiber",
+      "--interval 100ms --timeout 5s fiber lte",
+    )
+    expect_refused("{numbers} {settings}", "didn't start: no such file or folder")
+  })
+}
+
 test is_name {
   "eth0.100"   => true
   "fibre-é"    => true
