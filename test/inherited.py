@@ -1,0 +1,64 @@
+#!/usr/bin/env python3
+# Tests that the built program, $PROGRAM, counts the files that it inherits against its limit, so
+# that hung probes can't keep a dead link in use. It runs in an empty folder.
+import os
+import re
+import resource
+import subprocess
+import time
+from pathlib import Path
+
+Path("probe").write_text("""#!/bin/sh
+case $1 in hung*) exec sleep 120 ;; esac
+[ -e "$1.up" ]
+""")
+Path("probe").chmod(0o755)
+
+# They have the lowest numbers, as a careless parent's would.
+SPARE_FILES = [os.open("/dev/null", os.O_RDONLY) for _ in range(200)]
+
+
+def start(limit, inherited, settings):
+    Path("fiber.up").touch()
+    options = f"--probe ./probe --half-life 15m --suppress 2000 --reuse 750 {settings} fiber"
+    return subprocess.Popen(
+        [os.environ["PROGRAM"], *options.split()],
+        stdout=subprocess.PIPE,
+        stderr=subprocess.PIPE,
+        text=True,
+        pass_fds=SPARE_FILES[:inherited],
+        preexec_fn=lambda: resource.setrlimit(resource.RLIMIT_NOFILE, (limit, limit)),
+    )
+
+
+# Returns the limit that the refusal asks for.
+def expect_refused(limit, inherited, settings):
+    damper = start(limit, inherited, settings)
+    try:
+        out, err = damper.communicate(timeout=10)
+    finally:
+        damper.kill()
+
+    assert (damper.returncode, out) == (2, ""), (damper.returncode, out, err)
+    return int(re.search(r"`ulimit -n (\d+)` would do", err)[1])
+
+
+# Fiber dies once the other links have all their hung probes running.
+def expect_fiber_withdrawn(limit, inherited, settings):
+    damper = start(limit, inherited, settings)
+    try:
+        time.sleep(1.5)
+        Path("fiber.up").unlink()
+        time.sleep(1.5)
+        damper.terminate()
+        out, err = damper.communicate(timeout=10)
+    finally:
+        damper.kill()
+
+    assert (damper.returncode, err) == (0, ""), (damper.returncode, err)
+    assert re.findall(r"(\w+) fiber", out) == ["use", "withdraw"], out
+
+
+TWO_HUNG = "--interval 200ms --timeout 700ms hung1 hung2"
+expect_fiber_withdrawn(64, 0, TWO_HUNG)
+expect_refused(64, 32, TWO_HUNG)
