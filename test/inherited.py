@@ -62,3 +62,12 @@ def expect_fiber_withdrawn(limit, inherited, settings):
 TWO_HUNG = "--interval 200ms --timeout 700ms hung1 hung2"
 expect_fiber_withdrawn(64, 0, TWO_HUNG)
 expect_refused(64, 32, TWO_HUNG)
+
+# Whatever is inherited, the limit that it asks for is the lowest that it accepts, and is enough.
+MANY_HUNG = "--interval 200ms --timeout 190ms " + " ".join(f"hung{i}" for i in range(10))
+for inherited in [0, 2, 3, 32, 200]:
+    for settings in [TWO_HUNG, MANY_HUNG]:
+        print(inherited, settings, flush=True)
+        enough = expect_refused(inherited + 20, inherited, settings)
+        assert expect_refused(enough - 1, inherited, settings) == enough
+        expect_fiber_withdrawn(enough, inherited, settings)
