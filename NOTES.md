@@ -7,9 +7,6 @@
   outage leaves no link in use, and the first link to answer again is used at once.
 - **Should a suppression have a ceiling?** The spec gives none, so there's none. Every doubling of
   a link's penalty keeps it out for one more half-life.
-- **Should it start if there are too few open files for rule 6?** Here it refuses, rather than run
-  until the day that several links hang. It doesn't count files that it inherits, though. With more
-  than three of those and a tight limit, hung probes can still keep another link from being probed.
 - **May the probe program be on a disk that can hang?** Here it mustn't be, or rule 6 fails. If a
   probe is stopped while its program is still being loaded, the runtime holds everything up for a
   second. With several of those, a shutdown ends by its signal after about 6 s, and not with 0.
@@ -34,6 +31,8 @@
    shutdown, and a blocked standard error holds up no announcement.
 8. A probe that has started is stopped only by its own timeout or a shutdown, so no reply that comes
    in time is lost.
+9. Once the command has accepted its settings, no number of hung probes keeps another link from
+   being probed. So it refuses to start unless the free files hold every link's need.
 
 ## Other rules
 - A drop is a change from answering to not answering. A long outage is one drop, and a link that
@@ -48,6 +47,10 @@
   that link already has a result.
 - While one of a link's probes waits for files, that link's later ones are skipped. Its timeout
   begins when the wait is over.
+- Every inherited file but the three standard streams counts against the limit, even if its number
+  is above the limit. They're found in /proc. A system that has no /proc is taken to have none, and
+  if they can't be counted for any other reason, the command takes them to fill the limit, and
+  refuses to start.
 - A probe's standard output is discarded, and its standard error is passed on through a pipe.
 - Announcements that a blocked standard output hasn't taken are dropped at a shutdown. A pipe gets
   whole lines only, up to 4 KiB each. If a terminal has taken part of a line, the rest gets 2 s, and

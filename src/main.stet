@@ -7,9 +7,9 @@ import io
 import net
 import sockets
 import tasks
-import unix { Process }
 import ./messages { Backlog, ErrorStream, Messages, StandardError }
 import ./monitor
+import ./open_files
 import ./penalty { Period, Points, Policy }
 import ./probe_program { ProbeProgram }
 import ./probing { CannotProbe, Prober, Timing }
@@ -52,12 +52,6 @@ const max_need = 64
 
 // Long enough for an announcement that's being written to finish.
 const shutdown_grace = 5s
-
-fn open_file_limit() -> Size {
-  // A system that has no such limit may not answer.
-  :ok(soft, _) = Process.resource_limit(:files) else return Size.largest()
-  soft.clamp(0, Size.largest())
-}
 
 fn report(exit_code: u8, message: LogLine) -> u8 {
   messages.log(message)
@@ -108,8 +102,15 @@ fn main() -> u8 {
     )
   }
 
-  room = probe_program.room_per_link(open_file_limit(), options.links.size, need) else {
-    enough = probe_program.files_needed(options.links.size, need)
+  limit = open_files.limit()
+  inherited = open_files.count_inherited() catch e {
+    // Counting takes a few files itself, so the likely cause is that none are left.
+    io.print_error("flapdamp: can't count the open files, so they're taken to fill the limit: {e}")
+    limit
+  }
+
+  room = probe_program.room_per_link(limit, inherited, options.links.size, need) else {
+    enough = probe_program.files_needed(inherited, options.links.size, need)
     return io.report(
       2,
       "flapdamp: the limit on open files is too low, and `ulimit -n {enough}` would do",

@@ -256,6 +256,23 @@ test "a need of up to 64 is accepted, and gets as far as the probe program" {
   })
 }
 
+test "inherited files count against the limit, and the runtime's own aren't counted twice" {
+  with_tool(() => {
+    for number in 0..40 {
+      flags = if number < 35 { "0100002" } else { "02004002" }
+      scenarios.write_file("/proc/self/fdinfo/{number}", "pos:\t0\nflags:\t{flags}\nmnt_id:\t17\n")
+    }
+
+    // That's 14 + 32 files, and 4 for each of 64 probes of 32 links. The limit here is 8,192.
+    links = List.filled_by(32, i => "link{i}").join(" ")
+    expect_refused(
+      "{numbers} --interval 32ms --timeout 2020ms {links}",
+      "`ulimit -n 8238` would do",
+    )
+    expect Exec.calls.is_empty()
+  })
+}
+
 test is_name {
   "eth0.100"   => true
   "fibre-é"    => true

@@ -114,7 +114,7 @@ test "however probes hang or resist a stop, they fit in the files and delay no o
   quarters: Quarters,
 ) {
   timeout = 250ms * quarters
-  room = probe_program.room_per_link(open_files, 3, need(1s, timeout)) else return
+  room = probe_program.room_per_link(open_files, 0, 3, need(1s, timeout)) else return
   names = [first, second].map(script => script.map(trouble => trouble.letter).join(""))
   pace = Timing { interval: 1s, timeout, room }
   expect statuses(names + ["ud".repeat(7)], 14, pace)[2] == "ud".repeat(7)

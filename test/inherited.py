@@ -5,6 +5,7 @@ import os
 import re
 import resource
 import subprocess
+import threading
 import time
 from pathlib import Path
 
@@ -23,7 +24,7 @@ def start(limit, inherited, settings):
     options = f"--probe ./probe --half-life 15m --suppress 2000 --reuse 750 {settings} fiber"
     return subprocess.Popen(
         [os.environ["PROGRAM"], *options.split()],
-        stdout=subprocess.PIPE,
+        stdout=subprocess.PIPE,  # It holds the most files of its own when these are pipes.
         stderr=subprocess.PIPE,
         text=True,
         pass_fds=SPARE_FILES[:inherited],
@@ -46,17 +47,20 @@ def expect_refused(limit, inherited, settings):
 # Fiber dies once the other links have all their hung probes running.
 def expect_fiber_withdrawn(limit, inherited, settings):
     damper = start(limit, inherited, settings)
-    try:
-        time.sleep(1.5)
-        Path("fiber.up").unlink()
-        time.sleep(1.5)
-        damper.terminate()
-        out, err = damper.communicate(timeout=10)
-    finally:
-        damper.kill()
+    watchdog = threading.Timer(20, damper.kill)
+    watchdog.start()
+    heard = []
+    for line in damper.stdout:
+        heard.append(line.split()[1:3])
+        if heard[-1] == ["withdraw", "hung1"]:
+            time.sleep(0.5)
+            Path("fiber.up").unlink()
+        elif heard[-1] == ["withdraw", "fiber"]:
+            damper.terminate()
 
-    assert (damper.returncode, err) == (0, ""), (damper.returncode, err)
-    assert re.findall(r"(\w+) fiber", out) == ["use", "withdraw"], out
+    watchdog.cancel()
+    assert (damper.stderr.read(), damper.wait()) == ("", 0)
+    assert [action for action, link in heard if link == "fiber"] == ["use", "withdraw"], heard
 
 
 TWO_HUNG = "--interval 200ms --timeout 700ms hung1 hung2"
@@ -64,10 +68,13 @@ expect_fiber_withdrawn(64, 0, TWO_HUNG)
 expect_refused(64, 32, TWO_HUNG)
 
 # Whatever is inherited, the limit that it asks for is the lowest that it accepts, and is enough.
-MANY_HUNG = "--interval 200ms --timeout 190ms " + " ".join(f"hung{i}" for i in range(10))
+MANY_HUNG = "--interval 500ms --timeout 499ms " + " ".join(f"hung{i}" for i in range(10))
 for inherited in [0, 2, 3, 32, 200]:
     for settings in [TWO_HUNG, MANY_HUNG]:
         print(inherited, settings, flush=True)
         enough = expect_refused(inherited + 20, inherited, settings)
         assert expect_refused(enough - 1, inherited, settings) == enough
         expect_fiber_withdrawn(enough, inherited, settings)
+
+# With too few files left even to count them, it still names a limit that's enough.
+expect_fiber_withdrawn(expect_refused(41, 32, TWO_HUNG), 32, TWO_HUNG)
