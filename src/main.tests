@@ -122,6 +122,35 @@ test "at any pace, a probe is killed when its timeout is over, and never sooner"
   })
 }
 
+type Millis = Int where 0 <= it <= 3000
+data Pause { after: Millis, length: Millis }
+type Pauses = List<Pause> where it.size <= 6
+
+// These pauses freeze the probes too, so no probe gets any of that time.
+test "pauses are never blamed on a link that answers, and don't excuse one that hangs" (
+  percent: Percent,
+  pauses: Pauses,
+  overlaps: Bool,
+) {
+  with_tool(() => {
+    // Each pause may use up a tenth of the timeout, and the reply comes within the rest.
+    play("fiber", answers_after((1s - 100ms * pauses.size) * percent / 100))
+    play("lte", hangs)
+    tool = start("--interval {if overlaps { "300ms" } else { "2s" }} --timeout 1s fiber lte")
+    var running_time = 0s
+    for pause in pauses {
+      wait(1ms * pause.after)
+      running_time += 1ms * pause.after
+      if running_time > 1.2s { expect heard(tool).has("withdraw lte silent") }
+      scenarios.main_host().pause(1ms * pause.length)
+      wait(1ms * pause.length)
+    }
+
+    wait(1.2s)
+    expect heard(tool).sorted() == ["use fiber answering", "withdraw lte silent"]
+  })
+}
+
 test "an announcement has the time, and the probe's own output is left out" {
   with_tool(() => {
     play("fiber", Script { steps: [:stdout("64 bytes from somewhere\n")] })

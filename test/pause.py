@@ -1,11 +1,14 @@
 #!/usr/bin/env python3
 # Tests that the built program, $PROGRAM, blames no link for being stopped and continued. It runs in
 # an empty folder.
+import fcntl
 import os
 import random
 import signal
 import subprocess
+import threading
 import time
+from pathlib import Path
 
 
 # Returns the announcements of a run in which `play` is given a function that pauses it.
@@ -37,3 +40,19 @@ def at_random(pause):
 
 lines = heard("--probe /bin/true --interval 20ms --timeout 200ms a b c", at_random)
 assert lines == ["use a", "use b", "use c"], lines
+
+
+# Many replies come in time, during a pause that begins late in the timeout and outlasts it.
+def while_replying(pause):
+    time.sleep(4.6)
+    threading.Timer(0.1, lock.close).start()
+    pause(1.5)
+
+
+lock = open("lock", "w")
+fcntl.flock(lock, fcntl.LOCK_EX)
+Path("probe").write_text("#!/bin/sh\nexec flock --shared lock true\n")
+Path("probe").chmod(0o755)
+links = sorted(f"link{i}" for i in range(100))
+lines = heard(f"--probe ./probe --interval 1m --timeout 5s {' '.join(links)}", while_replying)
+assert lines == [f"use {link}" for link in links], lines
