@@ -25,8 +25,8 @@
    change is announced, once.
 5. A late reply never overrides a newer result.
 6. A hung probe never delays another link's probe, or prevents a shutdown, however many of them
-   hang. It delays its own link's only if probes that were being killed have left that link no files
-   to spare.
+   hang. It delays its own link's only if that link has no files to spare, because of probes that
+   were being killed or that a pause has kept running.
 7. A standard output or standard error that nobody reads holds up neither the probes nor a
    shutdown, and a blocked standard error holds up no announcement.
 8. A probe that has started is stopped only by its own timeout or a shutdown, so no reply that comes
@@ -51,6 +51,9 @@
   is above the limit. They're found in /proc. A system that has no /proc is taken to have none, and
   if they can't be counted for any other reason, the command takes them to fill the limit, and
   refuses to start.
+- No probe times out within a tenth of its timeout after a pause, so that replies can be read first.
+  So a silent link can be withdrawn that much later, besides the pause itself. Penalties go on
+  decaying during a pause, and the rounds of probes that it missed aren't made up.
 - A probe's standard output is discarded, and its standard error is passed on through a pipe.
 - Announcements that a blocked standard output hasn't taken are dropped at a shutdown. A pipe gets
   whole lines only, up to 4 KiB each. If a terminal has taken part of a line, the rest gets 2 s, and

@@ -7,6 +7,9 @@ import ./messages
 import ./penalty { Period }
 import ./running { Room }
 
+// Even on an idle machine, a sleep can end this much too late.
+const timer_precision = 1ms
+
 // Tries one link. It may take any time, and is canceled when the answer is no longer wanted.
 pub port Prober {
   probe(name: Str) within forever -> answered | no_answer | not_made(LogLine)
@@ -75,7 +78,28 @@ fn probe(position: Int, name: Str, round: Int, timeout: Duration) {
 // Returns when the probe should be stopped. It records a timeout itself, so a probe that's slow to
 // stop can't hold that up.
 fn time_out(position: Int, round: Int, timeout: Duration) {
-  if tasks.sleep(timeout) is :woke and not tasks.is_canceled() { record(position, round, false) }
+  if wait_out(timeout) and not tasks.is_canceled() { record(position, round, false) }
+}
+
+// Waits until a probe has had its time. Returns false if the task is canceled first.
+//
+// The clock runs on while the program is paused, as by SIGSTOP, though the probe may not even have
+// started. So this waits in short steps, and no step counts for more than a tenth of the timeout.
+// It does count for that much, or a machine that's always behind would never time a link out.
+fn wait_out(timeout: Duration) -> Bool {
+  tenth = max(timeout / 10, 2 * timer_precision)
+  var left = timeout, last_pause = MonotonicTime.distant_past()
+  while left > 0s {
+    start = Clock.monotonic()
+    if tasks.sleep(min(left, tenth / 2)) is not :woke { return false }
+    now = Clock.monotonic()
+    left -= min(now - start, tenth)
+    if now - start > tenth { last_pause = now }
+  }
+
+  // Replies that came during a pause take a while to read, if there are many.
+  grace = tenth - (Clock.monotonic() - last_pause)
+  grace <= 0s or tasks.sleep(grace) is :woke
 }
 
 fn record(position: Int, round: Int, answered: Bool) {
