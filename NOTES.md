@@ -1,28 +1,21 @@
 # Notes
 
 ## Open questions about the spec
-- **Does a steadier suppressed link replace one that was already brought back?** Here it does,
-  since the spec asks for the steadiest. The cost is a route change between two bad links.
-- **Does the last link stay in use once it stops answering too?** Here it's withdrawn, so a total
-  outage leaves no link in use, and the first link to answer again is used at once.
-- **Should a suppression have a ceiling?** The spec gives none, so there's none. Every doubling of
-  a link's penalty keeps it out for one more half-life.
-- **May the probe program be on a disk that can hang?** Here it mustn't be, or rule 6 fails. If a
-  probe is stopped while its program is still being loaded, the runtime holds everything up for a
-  second. With several of those, a shutdown ends by its signal after about 6 s, and not with 0.
-- **Should a link stay in use while its probes can't be started?** Here it does, for as long as that
-  lasts, so a link that dies meanwhile isn't withdrawn. The alternative is to count those probes as
-  failures, which would withdraw every link if the probe program went missing.
+- **Should one timed-out probe be a drop while newer ones are still running?** Here it is, unless
+  one of them has answered by then. So a link whose replies take nearly the whole timeout, to within
+  an interval, is withdrawn for one hung probe until the next reply, even if it's the last link.
+- **Should the limit on processes be checked at the start, as the one on files is?** Here it isn't,
+  since it's shared with other programs, and a probe may start any number. Rule 9 depends on it.
 
 ## Rules that must always hold
 1. While any link answers, the office has one in use. The last link that answers is never
    withdrawn, whatever its penalty.
 2. A suppressed link stays out until it has cooled, unless only suppressed links answer. Then the
-   steadiest of them is in use, and no other.
+   steadiest of them is in use, and no other, so a steadier one replaces one that was brought back.
 3. A link is suppressed when drops take its penalty above the upper threshold, and released when
-   halving takes it below the lower one.
-4. A link that answers and isn't suppressed is in use, and one that doesn't answer isn't. Each
-   change is announced, once.
+   halving takes it below the lower one. A suppression has no ceiling.
+4. A link that answers and isn't suppressed is in use, and one that doesn't answer isn't. So when
+   no link answers, all are withdrawn. Each change is announced, once.
 5. A late reply never overrides a newer result.
 6. A hung probe never delays another link's probe, or prevents a shutdown, however many of them
    hang. It delays its own link's only if that link has no files to spare, because of probes that
@@ -33,8 +26,11 @@
    in time is lost.
 9. Once the command has accepted its settings, no number of hung probes keeps another link from
    being probed. So it refuses to start unless the free files hold every link's need.
+10. A link stays as it was while its probes can't be started, and each such probe is logged.
 
 ## Other rules
+- The probe program has to be on a disk that doesn't hang, or rule 6 fails. If a probe is stopped
+  while its program is still being loaded, the runtime holds everything up for a second.
 - A drop is a change from answering to not answering. A long outage is one drop, and a link that
   has never answered has none. Drops count while a link is suppressed or brought back, too.
 - A penalty that equals a threshold hasn't crossed it.
@@ -42,9 +38,8 @@
   the one that was listed first is chosen.
 - One failed or timed-out probe is enough for a drop. Any exit code but 0, or death by a signal, is
   a failure. An old probe's timeout isn't a drop if a newer probe has answered.
-- After the first round, a probe that can't be started is logged on standard error and leaves its
-  link as it was, since it says nothing about the link. So is a first probe, if a later one of
-  that link already has a result.
+- A link's first probe that can't be started ends the command, unless a later one of that link
+  already has a result.
 - While one of a link's probes waits for files, that link's later ones are skipped. Its timeout
   begins when the wait is over.
 - Every inherited file but the three standard streams counts against the limit, even if its number
