@@ -39,8 +39,8 @@ start() {
   damper=$!
 }
 
-# check FILES INTERVAL TIMEOUT PROBES LINK...: fiber goes down after `hung` has had that many probes,
-# which is more than there are files for.
+# check FILES INTERVAL TIMEOUT PROBES LINK...: fiber goes down after `hung` has had that many
+# probes, which is more than there are files for.
 check() {
   files=$1 interval=$2 timeout=$3 probes=$4
   shift 4
@@ -55,7 +55,8 @@ check() {
   wait $damper
   wait_for none_running
   cut -d ' ' -f 2-4 out | sort > heard
-  { printf 'use %s answering\n' fiber lte; printf 'withdraw %s silent\n' fiber "$@"; } | diff - heard
+  { printf 'use %s answering\n' fiber lte; printf 'withdraw %s silent\n' fiber "$@"; } \
+    | diff - heard
   diff /dev/null err
 }
 
