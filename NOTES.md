@@ -1,22 +1,23 @@
 # Notes
 
 ## Open questions about the spec
-- **Should one timed-out probe be a drop while newer ones are still running?** Here it is, unless
-  one of them has answered by then. So a link whose replies take nearly the whole timeout, to within
-  an interval, is withdrawn for one hung probe until the next reply, even if it's the last link.
-- **Should the limit on processes be checked at the start, as the one on files is?** Here it isn't,
-  since it's shared with other programs, and a probe may start any number. Rule 9 depends on it.
+- **At the start, does a reply put a link into use if a later probe has already failed?** Here it
+  doesn't, as for a silent link, since a late reply never overrides a newer result. So with `--fall`
+  above 1, a link stays unannounced for as long as a failure overtakes each of its replies and the
+  failures make no row.
 
 ## Rules that must always hold
 1. While any link answers, the office has one in use. The last link that answers is never
-   withdrawn, whatever its penalty.
+   withdrawn, whatever its penalty, and however large `--rise` is. A recovering link answers.
 2. A suppressed link stays out until it has cooled, unless only suppressed links answer. Then the
-   steadiest of them is in use, and no other, so a steadier one replaces one that was brought back.
+   steadiest of them is in use, recovering or not, and no other, so a steadier one replaces one that
+   was brought back.
 3. A link is suppressed when drops take its penalty above the upper threshold, and released when
    halving takes it below the lower one. A suppression has no ceiling.
-4. A link that answers and isn't suppressed is in use, and one that doesn't answer isn't. So when
-   no link answers, all are withdrawn. Each change is announced, once.
-5. A late reply never overrides a newer result.
+4. A link that answers and is neither recovering nor suppressed is in use, and one that doesn't
+   answer isn't. So when no link answers, all are withdrawn. Each change is announced, once.
+5. A late reply never overrides a newer result. A row counts only if no later probe has had the
+   opposite result.
 6. A hung probe never delays another link's probe, or prevents a shutdown, however many of them
    hang. It delays its own link's only if that link has no files to spare, because of probes that
    were being killed or that a pause has kept running.
@@ -26,18 +27,29 @@
    in time is lost.
 9. Once the command has accepted its settings, no number of hung probes keeps another link from
    being probed. So it refuses to start unless the free files hold every link's need.
-10. A link stays as it was while its probes can't be started, and each such probe is logged.
+10. A probe that can't be started counts neither for nor against its link, and is logged. Rows pass
+    over it, as they do over one that was skipped.
+11. A link goes on answering until it has a row of `--fall` failures. Failed probes that make no such
+    row never withdraw it or add to its penalty.
+12. A silent link answers again with one reply, and is then recovering until it has a row of `--rise`
+    replies. It's put into use before that only if every link that answers is recovering or
+    suppressed. Then it goes before any that's suppressed, if it isn't suppressed itself.
+13. A recovering link that's in use and isn't suppressed stays in use until it falls.
 
 ## Other rules
 - The probe program has to be on a disk that doesn't hang, or rule 6 fails. If a probe is stopped
   while its program is still being loaded, the runtime holds everything up for a second.
 - A drop is a change from answering to not answering. A long outage is one drop, and a link that
-  has never answered has none. Drops count while a link is suppressed or brought back, too.
+  has never answered has none. Drops count while a link is recovering, suppressed or brought back.
 - A penalty that equals a threshold hasn't crossed it.
 - The steadiest link is the one with the lowest penalty. In a tie, the one in use stays, or else
   the one that was listed first is chosen.
-- One failed or timed-out probe is enough for a drop. Any exit code but 0, or death by a signal, is
-  a failure. An old probe's timeout isn't a drop if a newer probe has answered.
+- Any exit code but 0, death by a signal, or a timeout is a failure. At `--fall 1` one timeout is a
+  drop even while newer probes are running, unless one of them has answered.
+- A link that falls before it has ever answered is silent like any other, so it has to rise.
+- The number in `--fall` or `--rise` is written in digits alone. A bad one is refused even if a later
+  one would replace it.
+- The limit on processes isn't checked, though rule 9 depends on it.
 - A link's first probe that can't be started ends the command, unless a later one of that link
   already has a result.
 - While one of a link's probes waits for files, that link's later ones are skipped. Its timeout
@@ -57,7 +69,8 @@
   has caught up, and then a line says how many bytes were. At exit they get 250 ms more.
 - A probe that times out before its program has started counts as unanswered.
 - If the reader of the announcements falls behind, it next hears how the routes stand by then, and
-  not every change in between. Penalties still count every drop.
+  not every change in between. Penalties still count every drop. A link that fell meanwhile and is
+  still recovering is withdrawn as `silent`, unless it's suppressed or is the last resort.
 - Penalties aren't saved, so a restart forgets them.
 - A link's name is one printable word that doesn't begin with - or +, and may be listed only once.
 - Penalties and thresholds are whole numbers from 1, the lower threshold is below the upper one, and
