@@ -1,6 +1,7 @@
 // The links' state, which the probes write and the announcer reads. Neither waits for the other.
 import tasks
-import ./link { Link, Verdict }
+import ./history { Verdict }
+import ./link { Link, Rows }
 import ./penalty { Policy }
 import ./running { Room, Running }
 
@@ -26,11 +27,12 @@ pub type Links {
   is_unread: Bool = false,
 }
 
-pub fn Links.new(count: Size, policy: Policy, room: Room) -> Links {
+// `rows` has an item for each link.
+pub fn Links.new(rows: [Rows], policy: Policy, room: Room) -> Links {
   Links {
     policy,
-    links: List.filled(count, Link.new()),
-    running: List.filled(count, Running.new(room)),
+    links: rows.map(each => Link.new(each)),
+    running: List.filled(rows.size, Running.new(room)),
   }
 }
 
@@ -42,7 +44,9 @@ fn Links.begin_round(edit self) -> Int {
 
 // Returns false if the probe is to be skipped.
 fn Links.begin_probe(edit self, position: Int, probe: Int) -> Bool {
-  @running[position].begin(probe)
+  if not @running[position].begin(probe) { return false }
+  @links[position].begin_probe(probe)
+  true
 }
 
 fn Links.is_admitted(self, position: Int, probe: Int) -> Bool {

@@ -50,3 +50,11 @@ pub fn History.has_row(self, state: State, length: RowLength) -> Bool {
 
   false
 }
+
+// Whether two probes are running, in this order, and none after the first of them has a result.
+pub spec fn starts_in_order(probes: [Probe], earlier: Int, later: Int) -> Bool {
+  probes.find(Probe { number: earlier, state: :running }) is some(first)
+    and probes.find(Probe { number: later, state: :running }) is some(second)
+    and first < second
+    and every i in first..probes.size { probes[i].state is :running }
+}

@@ -1,34 +1,36 @@
 // What the probes have shown about one link.
+import ./history { History, RowLength, Verdict }
 import ./penalty { Penalty, Policy }
 
 pub type Status = unknown | answering | silent
 
-// Probes are numbered from 1 in the order that they start. They may end in any order.
-pub data Verdict { probe: Int, answered: Bool }
+// How many failures in a row make a link silent.
+pub data Rows { fall: RowLength = 1 }
 
 pub type Link {
+  pub readonly rows: Rows,
   pub readonly status: Status = :unknown,
+  // The latest probe that has a result. They're numbered from 1 in the order that they start.
   pub readonly newest_probe: Int = 0,
   pub readonly penalty: Penalty = Penalty.new(),
+  pub readonly history: History = History.new(),
 }
 
-pub fn Link.new() -> Link {
-  claim result.status is :unknown and result.newest_probe == 0
+pub fn Link.new(rows: Rows = Rows {}) -> Link {
+  claim result.rows == rows and result.status is :unknown and result.newest_probe == 0
   claim result.penalty.suppressed_until is none and result.penalty.points_at_last_drop == 0.0
 
-  Link {}
+  Link { rows }
+}
+
+// Every probe that's begun has to get a verdict, or it leaves a gap in the rows forever.
+pub fn Link.begin_probe(edit self, probe: Int) {
+  claim identical(self, Link { ..old self, history: @history })
+
+  @history.begin(probe, @rows.fall)
 }
 
 pub fn Link.record(edit self, verdict: Verdict, policy: Policy, now: MonotonicTime) {
-  // A verdict changes nothing if that probe, or a later one, already has one. Any other decides
-  // the status.
-  claim if verdict.probe <= old @newest_probe {
-    identical(self, old self)
-  } else {
-    @newest_probe == verdict.probe
-      and @status == if verdict.answered { Status.answering } else { Status.silent }
-  }
-
   // Every drop is penalized, exactly once.
   claim if old @status == :answering and @status == :silent {
     penalty.is_after_drop(@penalty, old @penalty, policy, now)
@@ -37,10 +39,14 @@ pub fn Link.record(edit self, verdict: Verdict, policy: Policy, now: MonotonicTi
   // Only a drop is penalized, so neither an answer nor a long outage changes the penalty.
   claim identical(@penalty, old @penalty) or (old @status == :answering and @status == :silent)
 
-  if verdict.probe <= @newest_probe { return }
-  if @status is :answering and not verdict.answered { @penalty.add_drop(policy, now) }
-  @status = if verdict.answered { :answering } else { :silent }
-  @newest_probe = verdict.probe
+  @history.end(verdict)
+  if verdict.outcome is not :passed_over { @newest_probe = max(@newest_probe, verdict.probe) }
+  if @history.has_row(:failed, @rows.fall) {
+    if @answers() { @penalty.add_drop(policy, now) }
+    @status = :silent
+  } else if @history.has_row(:answered, 1) {
+    @status = :answering
+  }
 }
 
 pub fn Link.answers(self) -> Bool { @status is :answering }
@@ -50,7 +56,8 @@ pub fn Link.is_healthy(self, now: MonotonicTime) -> Bool {
   @answers() and not @penalty.is_suppressed(now)
 }
 
-// However two verdicts arrive, the link ends up with the status that the later probe found.
+// If one probe is a row, then however two verdicts arrive, the link ends up with the status that
+// the later probe found.
 pub proof fn later_probe_decides(
   link: Link,
   earlier: Verdict,
@@ -58,9 +65,10 @@ pub proof fn later_probe_decides(
   policy: Policy,
   now: MonotonicTime,
 ) {
-  require link.newest_probe < earlier.probe < later.probe
-  claim after_both(link, earlier, later, policy, now).answers() == later.answered
-  claim after_both(link, later, earlier, policy, now).answers() == later.answered
+  require link.rows.fall == 1 and later.outcome is not :passed_over
+  require history.starts_in_order(link.history.probes, earlier.probe, later.probe)
+  claim after_both(link, earlier, later, policy, now).answers() == (later.outcome is :answered)
+  claim after_both(link, later, earlier, policy, now).answers() == (later.outcome is :answered)
 }
 
 spec fn after_both(

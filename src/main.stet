@@ -7,6 +7,7 @@ import io
 import net
 import sockets
 import tasks
+import ./link { Rows }
 import ./messages { Backlog, ErrorStream, Messages, StandardError }
 import ./monitor
 import ./open_files
@@ -76,7 +77,13 @@ fn watch(options: Options, timing: Timing, probe_errors: net.ConnId) -> u8 {
   }
 
   with Prober = ProbeProgram { program: options.probe, errors: probe_errors } {
-    monitor.run(options.links, policy, timing, write_lines) catch e {
+    monitor.run(
+      options.links,
+      options.links.map(_ => Rows {}),
+      policy,
+      timing,
+      write_lines,
+    ) catch e {
       return match e {
         CannotProbe(problem) => report(2, "flapdamp: {problem}")
         io.Error { reason: :canceled, .. } => 0  // A signal came while nobody was reading.

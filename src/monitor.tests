@@ -12,11 +12,16 @@ const timing = Timing { interval: 1s, timeout: 2.5s, room: 16 }
 with Probes = Counter {}, probing.Prober = FakeLinks {}, Messages = Backlog.new()
 
 // Returns the announcements, each with the seconds since the start in place of its timestamp.
-fn announcements(names: [Text], duration: Duration, print_time: Duration = 0s) -> List<Text> {
+fn announcements(
+  names: [Text],
+  duration: Duration,
+  print_time: Duration = 0s,
+  rows: Rows = Rows {},
+) -> List<Text> {
   sim.set_max_delay(0ms)
   start = Clock.monotonic()
   var heard = List<Text>()
-  tasks.limit_waits(duration, () => run(names, policy, timing, text => {
+  tasks.limit_waits(duration, () => run(names, names.map(_ => rows), policy, timing, text => {
     seconds = (Clock.monotonic() - start).float_seconds().to_fixed(1)
     for line in text.lines() { heard.push("{seconds} {line.cut(' ').1 else ""}") }
     if print_time > 0s { _ = tasks.sleep(print_time) }
@@ -178,7 +183,7 @@ fn expect_as_modeled(timeline: [Beats], pace: Pace) {
   start = Clock.monotonic()
   var heard = List<(Duration, Int, Bool)>()
   simulate(only: [], () => tasks.limit_waits(1s * beats.size - 100ms, () => {
-    run(names, policy, paced, text => {
+    run(names, names.map(_ => Rows {}), policy, paced, text => {
       for line in text.lines() {
         [_, action, name, ..] = line.words().list() else panic("a line has five fields")
         link = names.find_where(each => each == name) else panic("it names one of the links")
@@ -248,14 +253,19 @@ test "links with no room to spare are routed as the model says" (
 test "with lost and late replies, a dead link is never used and nothing is announced twice" {
   names: List<Text> = ["u", "udhuU", "dh"]
   var actions = Map<Text, Text>()
-  simulate(() => tasks.limit_waits(8.75s, () => run(names, policy, timing, text => {
-    for line in text.lines() {
-      [_, action, name, ..] = line.words().list() else panic("a line has five fields")
-      expect actions.get(name) != action
-      expect (action, name) != ("use", "dh")
-      actions[name] = action
-    }
-  }))) catch probing.CannotProbe(problem) {
+  simulate(
+    () => tasks.limit_waits(
+      8.75s,
+      () => run(names, names.map(_ => Rows {}), policy, timing, text => {
+        for line in text.lines() {
+          [_, action, name, ..] = line.words().list() else panic("a line has five fields")
+          expect actions.get(name) != action
+          expect (action, name) != ("use", "dh")
+          actions[name] = action
+        }
+      }),
+    )
+  ) catch probing.CannotProbe(problem) {
     // A probe that can't be made ends the run, but only if it's the link's first.
     first = probing.Prober.probe.calls.first_where(call => call.args.name == problem.name)
     expect first?.result is some(:not_made(_) | :malformed)

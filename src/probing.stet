@@ -2,7 +2,7 @@
 // of its own, so it never waits for another's answer. Only its own timeout or a shutdown stops it.
 import tasks
 import ./board { Board }
-import ./link { Verdict }
+import ./history { Outcome, Verdict }
 import ./messages
 import ./penalty { Period }
 import ./running { Room }
@@ -66,19 +66,22 @@ fn probe(position: Int, name: Str, round: Int, timeout: Duration) {
 
   // A probe that was cut short by a shutdown says nothing about its link.
   if tasks.is_canceled() { return }
-  match reply {
-    :answered => record(position, round, true)
-    :no_answer => record(position, round, false)
-    :not_made(reason) => fail CannotProbe { name, reason }
-    :malformed => fail CannotProbe { name, reason: "the probe broke" }
-    :timed_out | :canceled => {}  // It timed out, which is recorded.
-  }
+
+  // If it has timed out, that's recorded already, and this changes nothing.
+  record(position, round, match reply {
+    :answered => :answered
+    :no_answer => :failed
+    :not_made(_) | :malformed | :timed_out | :canceled => :passed_over
+  })
+
+  if reply is :not_made(reason) { fail CannotProbe { name, reason } }
+  if reply is :malformed { fail CannotProbe { name, reason: "the probe broke" } }
 }
 
 // Returns when the probe should be stopped. It records a timeout itself, so a probe that's slow to
 // stop can't hold that up.
 fn time_out(position: Int, round: Int, timeout: Duration) {
-  if wait_out(timeout) and not tasks.is_canceled() { record(position, round, false) }
+  if wait_out(timeout) and not tasks.is_canceled() { record(position, round, :failed) }
 }
 
 // Waits until a probe has had its time. Returns false if the task is canceled first.
@@ -102,6 +105,6 @@ fn wait_out(timeout: Duration) -> Bool {
   grace <= 0s or tasks.sleep(grace) is :woke
 }
 
-fn record(position: Int, round: Int, answered: Bool) {
-  Board.record(position, Verdict { probe: round, answered }, Clock.monotonic())
+fn record(position: Int, round: Int, outcome: Outcome) {
+  Board.record(position, Verdict { probe: round, outcome }, Clock.monotonic())
 }

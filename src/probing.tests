@@ -1,6 +1,7 @@
 import sim
 import ./board { Links }
 import ./fake_links { Counter, FakeLinks, Probes }
+import ./link { Rows }
 import ./messages { Backlog, Messages }
 import ./penalty { Policy }
 import ./probe_program
@@ -17,10 +18,15 @@ const tight = Timing { interval: 1s, timeout: 1.5s, room: 2 }
 with Probes = Counter {}, Prober = FakeLinks {}, Messages = Backlog.new()
 
 // Probes the links, and returns what the board says of each at 0.75s, 1.75s and so on.
-fn statuses(names: [Text], seconds: Int, pace: Timing = timing) -> List<Text> {
+fn statuses(
+  names: [Text],
+  seconds: Int,
+  pace: Timing = timing,
+  rows: Rows = Rows {},
+) -> List<Text> {
   sim.set_max_delay(0ms)
   var seen: List<Text> = List.filled(names.size, "")
-  with Board = Links.new(names.size, policy, pace.room) {
+  with Board = Links.new(names.map(_ => rows), policy, pace.room) {
     _ = tasks.all(
       () => for second in 0..seconds {
         _ = tasks.sleep(if second == 0 { 750ms } else { 1s })
@@ -136,6 +142,22 @@ test "a probe that can't be made leaves its link as it was" {
   expect Messages.unwritten().utf8() == "can't probe \"u!!!!d\": no more processes\n".repeat(4)
 }
 
+test "a row passes over probes that can't be made, however late they say so" {
+  expect statuses(["ud!d!du"], 7, rows: Rows { fall: 3 }) == ["uuuuudu"]
+
+  // The third probe is a gap until 3.5s.
+  expect statuses(["udBdh"], 4, rows: Rows { fall: 2 }) == ["uuud"]
+}
+
+test "a row passes over probes that are skipped" {
+  // The third probe waits until 4.25s and fails, and those at 3s and 4s are skipped.
+  expect statuses(["LLd"], 6, tight, Rows { fall: 4 }) == ["?????d"]
+}
+
+test "a probe that has timed out stays in its row, even if it turns out not to have started" {
+  expect statuses(["uBddu"], 5, Timing { ..timing, timeout: 1.25s }, Rows { fall: 3 }) == ["uuudu"]
+}
+
 test "a first probe that can't be made fails the run, even while another hangs" {
   expect statuses(["h", "!u"], 5) fails CannotProbe { name: "!u", .. }
 }
@@ -149,10 +171,18 @@ test "a first probe that's late to say it can't be made fails the run only if no
 test "stopping ends hung probes at once, and isn't a drop" {
   sim.set_max_delay(0ms)
   start = Clock.monotonic()
-  with Board = Links.new(1, policy, timing.room) {
+  with Board = Links.new([Rows {}], policy, timing.room) {
     tasks.limit_waits(2.5s, () => run(["uh"], timing))
     expect Board.read_links()[0].answers()
   }
 
   expect Clock.monotonic() - start == 2.5s
+}
+
+test "stopping doesn't close a gap, and so doesn't complete a row" {
+  sim.set_max_delay(0ms)
+  with Board = Links.new([Rows { fall: 2 }], policy, timing.room) {
+    tasks.limit_waits(3.5s, () => run(["udhd"], timing))
+    expect Board.read_links()[0].answers()
+  }
 }

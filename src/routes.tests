@@ -1,16 +1,19 @@
-import ./link { Verdict }
+import ./history { Verdict }
 import ./penalty { Policy }
 
 const policy = Policy { per_drop: 1000, half_life: 1m, suppress_above: 2000, reuse_below: 750 }
 
+fn Link.probe(edit self, answers: Bool, at: MonotonicTime) {
+  probe = @newest_probe + 1
+  @begin_probe(probe)
+  @record(Verdict { probe, outcome: if answers { :answered } else { :failed } }, policy, at)
+}
+
 // A link that dropped this many times at one instant. Three drops suppress it for two minutes.
 fn flapped(drops: Int, at: MonotonicTime, answers: Bool = true) -> Link {
   var link = Link.new()
-  for probe in 1..=drops * 2 {
-    link.record(Verdict { probe, answered: probe % 2 == 1 }, policy, at)
-  }
-
-  link.record(Verdict { probe: drops * 2 + 1, answered: answers }, policy, at)
+  for probe in 1..=drops * 2 { link.probe(probe % 2 == 1, at) }
+  link.probe(answers, at)
   link
 }
 
