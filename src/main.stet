@@ -14,6 +14,7 @@ import ./open_files
 import ./penalty { Period, Points, Policy }
 import ./probe_program { ProbeProgram }
 import ./probing { CannotProbe, Prober, Timing }
+import ./row_option
 
 // Probes uplinks, and announces which to use, keeping unstable ones out until they settle.
 data Options {
@@ -25,6 +26,7 @@ data Options {
   penalty: Points = 1000,  // what each drop adds
   interval: Period = 5s,   // how often to probe each link
   timeout: Period = 2s,    // how long a probe may take
+  fall: List<Text>,        // how many probes in a row must fail before a link is silent (default 1)
 } where reuse < suppress, "--reuse has to be below --suppress"
 
 Options is cli.Cli {
@@ -36,6 +38,7 @@ Options is cli.Cli {
   penalty as "--penalty POINTS"
   interval as "--interval DURATION"
   timeout as "--timeout DURATION"
+  fall as "--fall [LINK=]N"
 }
 
 type Name = Text where is_name(it), "has to be one word that doesn't begin with - or +"
@@ -64,7 +67,11 @@ fn write_lines(lines: Str) {
   for line in lines.lines() { io.write_stdout("{line}\n") }
 }
 
-fn watch(options: Options, timing: Timing, probe_errors: net.ConnId) -> u8 {
+fn read_rows(options: Options) -> List<Rows> {
+  row_option.read("--fall", options.fall, options.links).map(fall => Rows { fall })
+}
+
+fn watch(options: Options, rows: [Rows], timing: Timing, probe_errors: net.ConnId) -> u8 {
   // These would block every probe, and a shutdown, while their reader is behind.
   claim never uses Log
   claim never uses Stdout except [io.write_stdout]
@@ -77,13 +84,7 @@ fn watch(options: Options, timing: Timing, probe_errors: net.ConnId) -> u8 {
   }
 
   with Prober = ProbeProgram { program: options.probe, errors: probe_errors } {
-    monitor.run(
-      options.links,
-      options.links.map(_ => Rows {}),
-      policy,
-      timing,
-      write_lines,
-    ) catch e {
+    monitor.run(options.links, rows, policy, timing, write_lines) catch e {
       return match e {
         CannotProbe(problem) => report(2, "flapdamp: {problem}")
         io.Error { reason: :canceled, .. } => 0  // A signal came while nobody was reading.
@@ -99,6 +100,10 @@ fn main() -> u8 {
   options = cli.read<Options>("flapdamp") catch e { return cli.report(e) }
   if Set.of(options.links).size < options.links.size {
     return cli.report(cli.invalid("flapdamp", "a link is listed twice"))
+  }
+
+  rows = read_rows(options) catch e {
+    return cli.report(cli.invalid("flapdamp", "{e.option} {e.problem.message}"))
   }
 
   Options { interval, timeout, .. } = options
@@ -136,7 +141,7 @@ fn main() -> u8 {
         [:int, :term, :hup],
         shutdown_grace,
         () => tasks.cancel_when(
-          () => watch(options, timing, probe_errors.id()),
+          () => watch(options, rows, timing, probe_errors.id()),
           () => messages.collect(from_probes),
         ),
       )

@@ -95,6 +95,35 @@ test "the only link stays in use if every third probe hangs and the others are s
   })
 }
 
+// Has a link answer a probe for each A, and fail one for each F.
+fn play_letters(link: Str, letters: Str) {
+  play_in_turn(link, letters.bytes.map(letter => if letter == 'A' { answers } else { refuses }))
+}
+
+test "each link is withdrawn after its own row of failures" {
+  with_tool(() => {
+    for link in ["fiber", "lte"] { play_letters(link, "AFAFFFF") }
+    tool = start("--interval 1s --fall lte=4 --fall 2 fiber lte")
+    wait(3.5s)
+    expect heard(tool).sorted() == ["use fiber answering", "use lte answering"]
+    wait(2s)
+    expect heard(tool)[2..] == ["withdraw fiber silent"]
+    wait(1s)
+    expect tool.stdout().ends_with(" withdraw lte silent penalty=1000\n")
+  })
+}
+
+test "a probe that's stopped as it starts leaves no gap in a row" {
+  with_tool(() => {
+    play_letters("fiber", "AFF")
+    tool = start("--interval 1s --fall 2 fiber")
+    wait(1.5s)
+    Exec.spawn.answer_next(:canceled)
+    wait(2s)
+    expect heard(tool) == ["use fiber answering", "withdraw fiber silent"]
+  })
+}
+
 // A timeout of up to 64 intervals, and how much of it each probe takes, where none is a hang.
 type Intervals = Int where 0 <= it <= 63
 type Percent = Int where 0 <= it <= 95
@@ -256,6 +285,18 @@ test "a wrong command line is refused before any probe" {
       expect_refused("{numbers} {option} 0s a", "longer than 0s")
     }
 
+    expect Exec.calls.is_empty()
+  })
+}
+
+test "a bad row is refused before any probe" {
+  with_tool(() => {
+    bad_number = "has to be a whole number from 1 to 100"
+    expect_refused("{numbers} --fall 0 fiber lte", "--fall {bad_number}")
+    expect_refused(
+      "{numbers} --fall 3 --fall dsl=5 fiber lte",
+      "--fall names a link that isn't listed",
+    )
     expect Exec.calls.is_empty()
   })
 }
