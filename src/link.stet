@@ -2,16 +2,18 @@
 import ./history { History, RowLength, Verdict }
 import ./penalty { Penalty, Policy }
 
-pub type Status = unknown | answering | silent
+// A recovering link answers too, but hasn't had its row of replies since it was silent.
+pub type Status = unknown | answering | recovering | silent
 
-// How many failures in a row make a link silent.
-pub data Rows { fall: RowLength = 1 }
+// How many failures in a row make a link silent, and how many replies end its recovery.
+pub data Rows { fall: RowLength = 1, rise: RowLength = 1 }
 
 pub type Link {
   pub readonly rows: Rows,
   pub readonly status: Status = :unknown,
   // The latest probe that has a result. They're numbered from 1 in the order that they start.
   pub readonly newest_probe: Int = 0,
+  pub readonly drops: Int = 0,
   pub readonly penalty: Penalty = Penalty.new(),
   pub readonly history: History = History.new(),
 }
@@ -27,33 +29,47 @@ pub fn Link.new(rows: Rows = Rows {}) -> Link {
 pub fn Link.begin_probe(edit self, probe: Int) {
   claim identical(self, Link { ..old self, history: @history })
 
-  @history.begin(probe, @rows.fall)
+  @history.begin(probe, max(@rows.fall, @rows.rise))
 }
 
 pub fn Link.record(edit self, verdict: Verdict, policy: Policy, now: MonotonicTime) {
-  // Every drop is penalized, exactly once.
-  claim if old @status == :answering and @status == :silent {
-    penalty.is_after_drop(@penalty, old @penalty, policy, now)
+  // Every drop is counted and penalized, exactly once.
+  claim if is_drop(old @status, @status) {
+    @drops == old @drops + 1 and penalty.is_after_drop(@penalty, old @penalty, policy, now)
   }
 
-  // Only a drop is penalized, so neither an answer nor a long outage changes the penalty.
-  claim identical(@penalty, old @penalty) or (old @status == :answering and @status == :silent)
+  // Only a drop is, so neither an answer nor a long outage changes the penalty.
+  claim is_drop(old @status, @status)
+    or (@drops == old @drops and identical(@penalty, old @penalty))
 
   @history.end(verdict)
   if verdict.outcome is not :passed_over { @newest_probe = max(@newest_probe, verdict.probe) }
   if @history.has_row(:failed, @rows.fall) {
-    if @answers() { @penalty.add_drop(policy, now) }
+    if @answers() {
+      @drops += 1
+      @penalty.add_drop(policy, now)
+    }
+
     @status = :silent
   } else if @history.has_row(:answered, 1) {
-    @status = :answering
+    must_rise = @status is :silent | :recovering and not @history.has_row(:answered, @rows.rise)
+    @status = if must_rise { :recovering } else { :answering }
   }
 }
 
-pub fn Link.answers(self) -> Bool { @status is :answering }
+spec fn is_drop(before: Status, after: Status) -> Bool {
+  before is :answering | :recovering and after is :silent
+}
+
+pub fn Link.answers(self) -> Bool { @status is :answering | :recovering }
 
 // Whether the link may be used without needing an exception.
 pub fn Link.is_healthy(self, now: MonotonicTime) -> Bool {
-  @answers() and not @penalty.is_suppressed(now)
+  @status is :answering and not @penalty.is_suppressed(now)
+}
+
+pub fn Link.is_only_recovering(self, now: MonotonicTime) -> Bool {
+  @status is :recovering and not @penalty.is_suppressed(now)
 }
 
 // If one probe is a row, then however two verdicts arrive, the link ends up with the status that

@@ -57,3 +57,26 @@ test "at the start, a link is unknown until it answers or falls" {
   expect outcome([(1, false), (2, false), (3, false)], patient) == (:silent, 0.0)
   expect outcome([(2, false), (1, true)], patient) == (:unknown, 0.0)
 }
+
+const wary = Rows { fall: 2, rise: 3 }
+const fallen: List<(Int, Bool)> = [(1, true), (2, false), (3, false)]
+
+test "a silent link recovers until it has a row of replies, but a new one needs only one" {
+  expect outcome([(1, true)], wary) == (:answering, 0.0)
+  expect outcome([(1, false), (2, false), (3, true)], wary) == (:recovering, 0.0)
+  expect outcome(fallen + [(4, true), (5, true)], wary) == (:recovering, 1000.0)
+  expect outcome(fallen + [(4, true), (5, true), (6, true)], wary) == (:answering, 1000.0)
+}
+
+test "one failure restarts a recovery, and a row of them is another drop" {
+  expect outcome(fallen + [(4, true), (5, false), (6, true), (7, true)], wary)
+    == (:recovering, 1000.0)
+  expect outcome(fallen + [(4, true), (5, false), (6, false)], wary) == (:silent, 2000.0)
+}
+
+test "a late reply counts toward a recovery only if no later probe has failed" {
+  expect outcome(fallen + [(5, false), (4, true)], wary) == (:silent, 1000.0)
+  gapped = fallen + [(5, true), (6, true)]
+  expect outcome(gapped + [(4, true)], wary) == (:answering, 1000.0)
+  expect outcome(gapped + [(7, false), (4, true)], wary) == (:recovering, 1000.0)
+}

@@ -24,7 +24,7 @@ fn announce_changes<E>(names: [Text], policy: Policy, print: fn(Str) fails E) {
     now = Clock.monotonic()
     stamp = time.format_ms(Clock.now())
     var lines = ""
-    for change in announced.update(links, now) {
+    for change in announced.update(links, policy, now) {
       lines.add("{stamp} {describe(change, names[change.link], links[change.link], policy, now)}\n")
     }
 
@@ -38,7 +38,7 @@ fn announce_changes<E>(names: [Text], policy: Policy, print: fn(Str) fails E) {
 fn describe(change: Change, name: Str, link: Link, policy: Policy, now: MonotonicTime) -> Text {
   is_suppressed = link.penalty.is_suppressed(now)
   (action, reason) = match change.route {
-    :in_use => ("use", if is_suppressed { "last-resort" } else { "answering" })
+    :in_use => ("use", if link.is_healthy(now) { "answering" } else { "last-resort" })
     :withdrawn => ("withdraw", if is_suppressed { "suppressed" } else { "silent" })
     :undecided => panic("a link's status never goes back to unknown")
   }

@@ -34,6 +34,7 @@ fn statuses(
           seen[i].add(match link.status {
             :unknown => "?"
             :answering => "u"
+            :recovering => "r"
             :silent => "d"
           })
         }

@@ -1,35 +1,39 @@
 // Decides which links should be in use. A link is known by its position in the list of links.
 import ./link { Link }
+import ./penalty { Policy }
 
-// A link's route is undecided until its first probe has ended.
+// A link's route is undecided until it first answers or falls.
 pub type Route = undecided | in_use | withdrawn
 
 pub data Change { link: Int, route: Route }
 
-// The routes as they were last announced.
-pub type Routes { announced: List<Route> }
+// The routes as they were last announced, and how many drops each link had had by then. A link can
+// fall and answer again between two updates, and only its count shows that.
+pub type Routes { announced: List<Route>, drops: List<Int> }
+  claim @drops.size == @announced.size
 
 pub fn Routes.new(link_count: Size) -> Routes {
   claim result.announced.size == link_count
     and every route in result.announced { route is :undecided }
 
-  Routes { announced: List.filled(link_count, Route.undecided) }
+  Routes { announced: List.filled(link_count, Route.undecided), drops: List.filled(link_count, 0) }
 }
 
 // Brings the routes up to date, and returns the changes in the order to announce them.
-pub fn Routes.update(edit self, links: [Link], now: MonotonicTime) -> List<Change> {
+pub fn Routes.update(edit self, links: [Link], policy: Policy, now: MonotonicTime) -> List<Change> {
   require @announced.size == links.size
-  claim are_right(@announced, links, now)
+  claim are_right(@announced, old self, links, policy, now)
+  claim every i in 0..links.size { @drops[i] == links[i].drops }
 
   // The office is never cut off while a link answers.
-  claim if links.any(link => link.status is :answering) {
+  claim if links.any(link => link.status is :answering | :recovering) {
     any i in 0..links.size { @announced[i] is :in_use }
   }
 
   // The last link that answers is never withdrawn.
   claim every change in result {
-    if change.route is :withdrawn and links[change.link].status is :answering {
-      any other in 0..links.size { other != change.link and links[other].status is :answering }
+    if change.route is :withdrawn and answers(links[change.link]) {
+      any other in 0..links.size { other != change.link and answers(links[other]) }
     }
   }
 
@@ -55,7 +59,7 @@ pub fn Routes.update(edit self, links: [Link], now: MonotonicTime) -> List<Chang
     }
   }
 
-  chosen = choose(links, @announced, now)
+  chosen = @choose(links, policy, now)
   var added = List<Change>(), removed = List<Change>()
   for link, route in chosen {
     if route == @announced[link] { continue }
@@ -67,6 +71,7 @@ pub fn Routes.update(edit self, links: [Link], now: MonotonicTime) -> List<Chang
   }
 
   @announced = chosen
+  @drops = links.map(link => link.drops)
   added + removed
 }
 
@@ -93,21 +98,27 @@ pub fn time_to_next_release(links: [Link], now: MonotonicTime) -> Duration {
   soonest
 }
 
-// Returns the route that each link should have now. The `current` routes only break ties.
-fn choose(links: [Link], current: [Route], now: MonotonicTime) -> List<Route> {
-  require current.size == links.size
-  claim are_right(result, links, now)
+// Returns the route that each link should have now.
+fn Routes.choose(self, links: [Link], policy: Policy, now: MonotonicTime) -> List<Route> {
+  require @announced.size == links.size
+  claim are_right(result, self, links, policy, now)
 
   // The office is never cut off while a link answers.
-  claim if links.any(link => link.status is :answering) {
+  claim if links.any(link => link.status is :answering | :recovering) {
     any i in 0..links.size { result[i] is :in_use }
   }
 
-  fallback = last_resort(links, current, now)
+  is_used = List.filled_by(links.size, i => links[i].is_healthy(now) or @keeps(i, links[i], now))
+  fallback = if is_used.has(true) {
+    none
+  } else {
+    steadiest_recovering(links, policy, now) else steadiest_suppressed(links, @announced)
+  }
+
   List.filled_by(links.size, i => {
     if links[i].status is :unknown {
       Route.undecided
-    } else if links[i].is_healthy(now) or fallback == i {
+    } else if is_used[i] or fallback == i {
       Route.in_use
     } else {
       Route.withdrawn
@@ -115,9 +126,32 @@ fn choose(links: [Link], current: [Route], now: MonotonicTime) -> List<Route> {
   })
 }
 
-// If only suppressed links answer, returns the steadiest of them.
-fn last_resort(links: [Link], current: [Route], now: MonotonicTime) -> Int? {
-  if links.any(link => link.is_healthy(now)) { return none }
+// A recovering link that's in use and isn't suppressed stays in use until it falls.
+fn Routes.keeps(self, position: Int, link: Link, now: MonotonicTime) -> Bool {
+  link.is_only_recovering(now)
+    and @announced[position] is :in_use
+    and @drops[position] == link.drops
+}
+
+// Of the links that are only recovering, returns the first that has the lowest penalty.
+fn steadiest_recovering(links: [Link], policy: Policy, now: MonotonicTime) -> Int? {
+  var best: Int? = none
+  for i, link in links {
+    if not link.is_only_recovering(now) { continue }
+    if best is some(rival) {
+      is_steadier = link.penalty.points(policy, now) < links[rival].penalty.points(policy, now)
+      if not is_steadier { continue }
+    }
+
+    best = i
+  }
+
+  best
+}
+
+// Returns the steadiest link that answers, if all that do are suppressed. The `current` routes only
+// break ties.
+fn steadiest_suppressed(links: [Link], current: [Route]) -> Int? {
   var best: Int? = none
   for i, link in links {
     invariant if best is some(b) {
@@ -150,29 +184,68 @@ fn release_time(link: Link) -> MonotonicTime {
 }
 
 // The spec's rules for routes, in terms of the links' fields alone.
-spec fn are_right(routes: [Route], links: [Link], now: MonotonicTime) -> Bool {
+spec fn are_right(
+  routes: [Route],
+  before: Routes,
+  links: [Link],
+  policy: Policy,
+  now: MonotonicTime,
+) -> Bool {
   routes.size == links.size and every i in 0..links.size {
     match links[i].status {
       :unknown => routes[i] is :undecided
       :silent => routes[i] is :withdrawn
-      :answering => routes[i] is :in_use and may_be_used(i, routes, links, now)
-        or routes[i] is :withdrawn and is_suppressed(links[i], now)
+      :answering | :recovering if is_suppressed(links[i], now) =>
+        routes[i] is :withdrawn or (routes[i] is :in_use and may_be_brought_back(i, routes, links))
+      :answering => routes[i] is :in_use
+      :recovering if has_stayed_in_use(i, before, links[i]) => routes[i] is :in_use
+      :recovering => routes[i] is :withdrawn
+        or (routes[i] is :in_use and may_be_used_early(i, routes, links, policy, now))
     }
   }
 }
 
+spec fn has_stayed_in_use(i: Int, before: Routes, link: Link) -> Bool {
+  before.announced.get(i) == :in_use and before.drops.get(i) == link.drops
+}
+
+// A link that's only recovering may be put into use only if no other is in use, and every other
+// that answers is suppressed, or is recovering and has a higher penalty, or the same and is listed
+// later.
+spec fn may_be_used_early(
+  i: Int,
+  routes: [Route],
+  links: [Link],
+  policy: Policy,
+  now: MonotonicTime,
+) -> Bool {
+  every other in 0..links.size {
+    if other != i and answers(links[other]) {
+      routes[other] is :withdrawn
+        and (is_suppressed(links[other], now)
+          or (links[other].status is :recovering and not goes_before(other, i, links, policy, now)))
+    }
+  }
+}
+
+spec fn goes_before(a: Int, b: Int, links: [Link], policy: Policy, now: MonotonicTime) -> Bool {
+  (ours, theirs) = (links[a].penalty.points(policy, now), links[b].penalty.points(policy, now))
+  if a < b { ours <= theirs } else { ours < theirs }
+}
+
 // A suppressed link may be used only if every other link that answers is suppressed for at least as
 // long, and isn't in use.
-spec fn may_be_used(i: Int, routes: [Route], links: [Link], now: MonotonicTime) -> Bool {
-  if not is_suppressed(links[i], now) { return true }
+spec fn may_be_brought_back(i: Int, routes: [Route], links: [Link]) -> Bool {
   every other in 0..links.size {
-    if other != i and links[other].status is :answering {
+    if other != i and answers(links[other]) {
       routes[other] is :withdrawn
         and links[i].penalty.suppressed_until is some(end)
         and is_suppressed(links[other], end)
     }
   }
 }
+
+spec fn answers(link: Link) -> Bool { link.status is :answering | :recovering }
 
 spec fn is_suppressed(link: Link, time: MonotonicTime) -> Bool {
   link.penalty.suppressed_until is some(end) and time <= end

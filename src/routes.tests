@@ -1,4 +1,5 @@
 import ./history { Verdict }
+import ./link { Rows }
 import ./penalty { Policy }
 
 const policy = Policy { per_drop: 1000, half_life: 1m, suppress_above: 2000, reuse_below: 750 }
@@ -10,16 +11,24 @@ fn Link.probe(edit self, answers: Bool, at: MonotonicTime) {
 }
 
 // A link that dropped this many times at one instant. Three drops suppress it for two minutes.
-fn flapped(drops: Int, at: MonotonicTime, answers: Bool = true) -> Link {
-  var link = Link.new()
+fn flapped(drops: Int, at: MonotonicTime, answers: Bool = true, rows: Rows = Rows {}) -> Link {
+  var link = Link.new(rows)
   for probe in 1..=drops * 2 { link.probe(probe % 2 == 1, at) }
   link.probe(answers, at)
   link
 }
 
+// The same, but it needs two more replies to rise.
+fn recovering(drops: Int, at: MonotonicTime) -> Link { flapped(drops, at, rows: Rows { rise: 3 }) }
+
+// The routes that follow the announced ones, if no link has dropped since.
+fn chosen(links: [Link], announced: [Route], now: MonotonicTime) -> List<Route> {
+  Routes { announced, drops: links.map(link => link.drops) }.choose(links, policy, now)
+}
+
 // The positions of the links to use, if none is in use yet.
 fn used(links: [Link], now: MonotonicTime) -> List<Int> {
-  routes = choose(links, List.filled(links.size, Route.withdrawn), now)
+  routes = chosen(links, List.filled(links.size, Route.withdrawn), now)
   List.filled_by(links.size, i => i).filter(i => routes[i] is :in_use)
 }
 
@@ -50,9 +59,67 @@ test "steadiness goes by the penalty now, and not by the number of drops" {
 test "a tie goes to the link in use, or else to the first" {
   now = Clock.monotonic()
   links = [flapped(3, now), flapped(3, now)]
-  expect choose(links, [:withdrawn, :in_use], now) == [:withdrawn, :in_use]
-  expect choose(links, [:withdrawn, :withdrawn], now) == [:in_use, :withdrawn]
-  expect choose(links, [:in_use, :in_use], now) == [:in_use, :withdrawn]
+  expect chosen(links, [:withdrawn, :in_use], now) == [:withdrawn, :in_use]
+  expect chosen(links, [:withdrawn, :withdrawn], now) == [:in_use, :withdrawn]
+  expect chosen(links, [:in_use, :in_use], now) == [:in_use, :withdrawn]
+}
+
+test "a recovering link stays out while a healthy one answers, even once it has cooled" {
+  now = Clock.monotonic()
+  expect used([recovering(1, now), flapped(2, now), recovering(3, now)], now + each(0s, 1h)) == [1]
+}
+
+test "a link that's only recovering goes before a suppressed one, even a steadier one in use" {
+  // The suppressed link's penalty is down to 1,061 by then.
+  now = Clock.monotonic()
+  links = [flapped(3, now), recovering(2, now + 90s)]
+  expect chosen(links, [:in_use, :withdrawn], now + 90s) == [:withdrawn, :in_use]
+}
+
+test "of the recovering links, the steadiest is used, or in a tie the first" {
+  now = Clock.monotonic()
+  expect used([recovering(2, now), recovering(1, now), recovering(1, now)], now) == [1]
+  expect used([recovering(1, now + 2m), recovering(2, now)], now + 2m) == [1]
+}
+
+test "a recovering link that's in use stays, whatever the others do" {
+  now = Clock.monotonic()
+  current = [Route.withdrawn, :in_use]
+  expect chosen([recovering(1, now), recovering(2, now)], current, now) == current
+  expect chosen([flapped(3, now), recovering(2, now)], current, now) == current
+  expect chosen([flapped(0, now), recovering(2, now)], current, now) == [:in_use, :in_use]
+}
+
+test "if all are suppressed, it makes no difference which are recovering" {
+  now = Clock.monotonic()
+  expect chosen([flapped(4, now), recovering(3, now)], [:in_use, :withdrawn], now)
+    == [:withdrawn, :in_use]
+  expect chosen([flapped(3, now), recovering(4, now)], [:withdrawn, :in_use], now)
+    == [:in_use, :withdrawn]
+}
+
+test "a recovering link that was brought back stays only if it has cooled" {
+  now = Clock.monotonic()
+  links = [flapped(0, now), recovering(3, now)]
+  expect chosen(links, [:withdrawn, :in_use], now + 2m) == [:in_use, :withdrawn]
+  expect chosen(links, [:withdrawn, :in_use], now + 2m + 1us) == [:in_use, :in_use]
+}
+
+test "a link that fell and answered again between two updates has to rise" {
+  now = Clock.monotonic()
+  var routes = Routes.new(2)
+  _ = routes.update([flapped(0, now), recovering(0, now)], policy, now)
+  expect routes.update([flapped(0, now), recovering(1, now)], policy, now)
+    == [Change { link: 1, route: :withdrawn }]
+}
+
+test "if that link is the last resort, it stays in use from then on" {
+  now = Clock.monotonic()
+  var routes = Routes.new(2)
+  _ = routes.update([flapped(0, now, false), recovering(0, now)], policy, now)
+  expect routes.update([flapped(0, now, false), recovering(1, now)], policy, now) == []
+  expect routes.update([flapped(0, now), recovering(1, now)], policy, now)
+    == [Change { link: 0, route: :in_use }]
 }
 
 test "nothing is used if nothing answers" {
@@ -64,23 +131,23 @@ test "nothing is used if nothing answers" {
 test "a link's first result is announced, and after that only changes are" {
   now = Clock.monotonic()
   var routes = Routes.new(2)
-  expect routes.update([Link.new(), Link.new()], now) == []
+  expect routes.update([Link.new(), Link.new()], policy, now) == []
 
   links = [flapped(0, now, false), flapped(0, now)]
-  expect routes.update(links, now)
+  expect routes.update(links, policy, now)
     == [Change { link: 1, route: :in_use }, Change { link: 0, route: :withdrawn }]
-  expect routes.update(links, now + 1h) == []
+  expect routes.update(links, policy, now + 1h) == []
 }
 
 test "a link that was brought back leaves once another has cooled, and returns when it cools" {
   now = Clock.monotonic()
   var routes = Routes.new(2)
-  _ = routes.update([flapped(6, now), flapped(3, now, false)], now)
+  _ = routes.update([flapped(6, now), flapped(3, now, false)], policy, now)
 
   links = [flapped(6, now), flapped(3, now)]
-  expect routes.update(links, now + 150s)
+  expect routes.update(links, policy, now + 150s)
     == [Change { link: 1, route: :in_use }, Change { link: 0, route: :withdrawn }]
-  expect routes.update(links, now + 181s) == [Change { link: 0, route: :in_use }]
+  expect routes.update(links, policy, now + 181s) == [Change { link: 0, route: :in_use }]
 }
 
 test "the next release is the soonest one that hasn't happened" {
