@@ -27,6 +27,7 @@ data Options {
   interval: Period = 5s,   // how often to probe each link
   timeout: Period = 2s,    // how long a probe may take
   fall: List<Text>,        // how many probes in a row must fail before a link is silent (default 1)
+  rise: List<Text>,        // how many in a row must answer before it's used again (default 1)
 } where reuse < suppress, "--reuse has to be below --suppress"
 
 Options is cli.Cli {
@@ -39,6 +40,7 @@ Options is cli.Cli {
   interval as "--interval DURATION"
   timeout as "--timeout DURATION"
   fall as "--fall [LINK=]N"
+  rise as "--rise [LINK=]N"
 }
 
 type Name = Text where is_name(it), "has to be one word that doesn't begin with - or +"
@@ -68,7 +70,9 @@ fn write_lines(lines: Str) {
 }
 
 fn read_rows(options: Options) -> List<Rows> {
-  row_option.read("--fall", options.fall, options.links).map(fall => Rows { fall })
+  falls = row_option.read("--fall", options.fall, options.links)
+  rises = row_option.read("--rise", options.rise, options.links)
+  List.filled_by(options.links.size, i => Rows { fall: falls[i], rise: rises[i] })
 }
 
 fn watch(options: Options, rows: [Rows], timing: Timing, probe_errors: net.ConnId) -> u8 {

@@ -113,6 +113,20 @@ test "each link is withdrawn after its own row of failures" {
   })
 }
 
+test "each link is used again after its own row of replies" {
+  with_tool(() => {
+    play("dsl", answers)
+    for link in ["fiber", "lte"] { play_letters(link, "AFAAAAAA") }
+    tool = start("--interval 1s --rise 2 --rise lte=4 dsl fiber lte")
+    wait(2.5s)
+    expect heard(tool).size == 5
+    wait(2s)
+    expect heard(tool)[5..] == ["use fiber answering"]
+    wait(1s)
+    expect heard(tool)[6..] == ["use lte answering"]
+  })
+}
+
 test "a probe that's stopped as it starts leaves no gap in a row" {
   with_tool(() => {
     play_letters("fiber", "AFF")
@@ -293,11 +307,27 @@ test "a bad row is refused before any probe" {
   with_tool(() => {
     bad_number = "has to be a whole number from 1 to 100"
     expect_refused("{numbers} --fall 0 fiber lte", "--fall {bad_number}")
+    expect_refused("{numbers} --rise lte=101 fiber lte", "--rise {bad_number}")
+    expect_refused("{numbers} --rise lte= fiber lte", "--rise {bad_number}")
+    expect_refused("{numbers} --rise 3 --fall 2.5 fiber lte", "--fall {bad_number}")
+    expect_refused("{numbers} --rise dsl=5 fiber lte", "--rise names a link that isn't listed")
     expect_refused(
       "{numbers} --fall 3 --fall dsl=5 fiber lte",
       "--fall names a link that isn't listed",
     )
     expect Exec.calls.is_empty()
+  })
+}
+
+test "good rows are accepted, and get as far as the probe program" {
+  with_tool(() => {
+    Exec.only_scripts = true
+    settings = each(
+      "--fall 3 --rise 5 fiber lte",
+      "--fall lte=100 --fall 1 --rise vlan=7=2 --rise 100 fiber lte vlan=7",
+      "--fall 2 --fall 3 --rise lte=2 --rise lte=4 fiber lte",
+    )
+    expect_refused("{numbers} {settings}", "didn't start: no such file or folder")
   })
 }
 

@@ -95,6 +95,42 @@ test "a last resort that hangs is replaced when it times out" {
   ]
 }
 
+const threes = Rows { fall: 3, rise: 3 }
+
+test "a lossy link is withdrawn after a row of failures, and used after a row of replies" {
+  expect announcements(["u", "udduddduuduuu"], 1m, rows: threes)[1..] == [
+    "0.0 use udduddduuduuu answering penalty=0",
+    "6.0 withdraw udduddduuduuu silent penalty=1000",
+    "12.0 use udduddduuduuu answering penalty=660",
+  ]
+}
+
+test "alone, it's used at its first reply, and its rise isn't announced" {
+  expect announcements(["udduddduuduuu"], 1m, rows: threes) == [
+    "0.0 use udduddduuduuu answering penalty=0",
+    "6.0 withdraw udduddduuduuu silent penalty=1000",
+    "7.0 use udduddduuduuu last-resort penalty=933",
+  ]
+}
+
+test "a slow probe among failures breaks their row if it answers, and is the drop if it times out" {
+  expect announcements(["udsddu"], 1m, rows: threes) == ["0.0 use udsddu answering penalty=0"]
+  expect announcements(["udhdd"], 1m, rows: threes)[1..]
+    == ["4.5 withdraw udhdd silent penalty=1000"]
+}
+
+test "a suppressed link has to both cool and rise, in either order" {
+  // It cools at 16.2s, and answers from 4s.
+  (rise, line) =
+    each((5, "16.2 use ududu answering penalty=750"), (20, "23.0 use ududu answering penalty=468"))
+  expect announcements(["u", "ududu"], 1m, rows: Rows { rise })[3..] == [line]
+}
+
+test "a slow reader hears of a fall, even if the link has answered since" {
+  expect announcements(["u", "udu"], 1m, print_time: 10s, rows: Rows { rise: 30 })[2..]
+    == ["10.0 withdraw udu silent penalty=536", "31.0 use udu answering penalty=125"]
+}
+
 // This model follows the words of SPEC.md and NOTES.md, an eighth of a second at
 // a time, and shares no code with the program.
 const tick = 125ms
