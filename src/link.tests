@@ -1,3 +1,5 @@
+import ./history { Outcome }
+
 const policy = Policy { per_drop: 1000, half_life: 1m, suppress_above: 2000, reuse_below: 750 }
 
 // Starts the probes, records the verdicts in this order, all at one instant, and returns the status
@@ -79,4 +81,74 @@ test "a late reply counts toward a recovery only if no later probe has failed" {
   gapped = fallen + [(5, true), (6, true)]
   expect outcome(gapped + [(4, true)], wary) == (:answering, 1000.0)
   expect outcome(gapped + [(7, false), (4, true)], wary) == (:recovering, 1000.0)
+}
+
+// The ticket's rules, on a letter for every probe that has started: A, F, a dot while it's running,
+// and a dash if it was passed over. It forgets nothing, and shares no code with the program.
+data Model { rows: Rows, letters: List<u8> = [], status: Status = :unknown, drops: Int = 0 }
+
+fn Model.end(edit self, probe: Int, outcome: Outcome) {
+  if @letters[probe] != '.' { return }
+  @letters[probe] = match outcome {
+    :answered => 'A'
+    :failed => 'F'
+    :passed_over => '-'
+  }
+
+  letters = @letters.filter(letter => letter != '-')
+  since_reply = letters.cut_last('A').1 else letters
+  since_failure = letters.cut_last('F').1 else letters
+  if since_reply.contains("F".repeat(@rows.fall)) {
+    if @status is :answering | :recovering { @drops += 1 }
+    @status = :silent
+  }
+
+  if @status is :unknown and since_failure.has('A') { @status = :answering }
+  if @status is :silent and since_failure.has('A') { @status = :recovering }
+  if @status is :recovering and since_failure.contains("A".repeat(@rows.rise)) {
+    @status = :answering
+  }
+}
+
+// Some probes that start one after another and end alike, each once `delay` more have started.
+data Burst { count: Count, outcome: Outcome, delay: Delay }
+type Count = Int where 1 <= it <= 4
+type Delay = Int where 0 <= it <= 7
+type Bursts = List<Burst> where it.size <= 20
+
+// Each probe gets a second verdict too, as one that has timed out may.
+fn expect_as_modeled(bursts: [Burst], rows: Rows, scale: Int) {
+  now = Clock.monotonic()
+  probes = bursts.flat_map(burst => List.filled((burst.count - 1) * scale + 1, burst))
+  var link = Link.new(rows), model = Model { rows }
+  for step in 0..probes.size + 9 {
+    if step < probes.size {
+      link.begin_probe(step)
+      model.letters.push('.')
+    }
+
+    for probe in max(step - 8, 0)..min(step + 1, probes.size) {
+      overdue = step - probe - probes[probe].delay
+      if overdue is not 0 | 1 { continue }
+      outcome = if overdue == 0 { probes[probe].outcome } else { Outcome.all[step % 3] }
+      link.record(Verdict { probe, outcome }, policy, now)
+      model.end(probe, outcome)
+      expect link.status == model.status
+      expect link.penalty.points(policy, now) == 1000.0 * F64(model.drops)
+    }
+
+    expect link.history.probes.size <= max(rows.fall, rows.rise) + 8
+  }
+}
+
+test "short rows agree with a model, however probes end" (
+  bursts: Bursts,
+  fall: Count,
+  rise: Count,
+) {
+  expect_as_modeled(bursts, Rows { fall, rise }, 1)
+}
+
+test "rows of any length agree with the model" (bursts: Bursts, rows: Rows) {
+  expect_as_modeled(bursts, rows, 33)
 }

@@ -131,8 +131,8 @@ test "a slow reader hears of a fall, even if the link has answered since" {
     == ["10.0 withdraw udu silent penalty=536", "31.0 use udu answering penalty=125"]
 }
 
-// This model follows the words of SPEC.md and NOTES.md, an eighth of a second at
-// a time, and shares no code with the program.
+// This model follows the words of SPEC.md, README.md and NOTES.md, an eighth of a second at a time,
+// and shares no code with the program.
 const tick = 125ms
 
 // What a probe would find, and how many ticks after it starts. With the timeouts below, no two of a
@@ -163,8 +163,11 @@ type PromptTimeline = List<Prompts> where it.size <= 40
 data ModelProbe { ends_at: Int, answers: Bool }
 
 data ModelLink {
-  waiting: List<ModelProbe> = [],  // the probes whose results would count, oldest first
+  rows: Rows,
+  probes: List<ModelProbe> = [],  // all that have started, oldest first
   answers: Bool = false,
+  is_recovering: Bool = false,
+  has_fallen: Bool = false,
   drop_ages: List<F64> = [],
   is_suppressed: Bool = false,
 }
@@ -173,18 +176,34 @@ data ModelLink {
 fn ModelLink.points(self) -> F64 { @drop_ages.sum(age => 1000.0 * F64(0.5).pow(age / 10.0)) }
 
 fn ModelLink.begin_probe(edit self, beat: Beat, now: Int, pace: Pace) {
-  @waiting.push(ModelProbe {
+  @probes.push(ModelProbe {
     ends_at: now + min(beat.ticks, pace.timeout_ticks),
     answers: beat.answers and beat.ticks < pace.timeout_ticks,
   })
 }
 
 fn ModelLink.take_result(edit self, now: Int) {
-  position = @waiting.find_where(probe => probe.ends_at == now) else return
-  answers = @waiting[position].answers
-  @waiting.remove_range(0, position + 1)
-  if @answers and not answers { @drop_ages.push(0.0) }
-  @answers = answers
+  if not @probes.any(probe => probe.ends_at == now) { return }
+  letters = @probes
+    .map(probe => {
+      if probe.ends_at > now { "." } else if probe.answers { "A" } else { "F" }
+    })
+    .join("")
+
+  since_reply = letters.cut_last('A').1 else letters
+  since_failure = letters.cut_last('F').1 else letters
+  if since_reply.contains("F".repeat(@rows.fall)) {
+    if @answers { @drop_ages.push(0.0) }
+    @answers = false
+    @has_fallen = true
+  }
+
+  if not @answers and since_failure.contains("A") {
+    @answers = true
+    @is_recovering = @has_fallen
+  }
+
+  if since_failure.contains("A".repeat(@rows.rise)) { @is_recovering = false }
   if @points() > 1500.0 { @is_suppressed = true }
 }
 
@@ -193,19 +212,53 @@ fn ModelLink.wait_a_tick(edit self) {
   if @points() < 750.0 { @is_suppressed = false }
 }
 
-fn expect_allowed(model: [ModelLink], in_use: [Bool]) {
-  healthy = model.map(link => link.answers and not link.is_suppressed)
-  if healthy.has(true) or not model.any(link => link.answers) {
-    expect in_use == healthy
+type Standing = silent | suppressed | recovering | healthy
+
+fn ModelLink.standing(self) -> Standing {
+  if not @answers { return :silent }
+  if @is_suppressed { return :suppressed }
+  if @is_recovering { :recovering } else { :healthy }
+}
+
+// What was last compared: how each link stood, and whether it was in use.
+data Seen { standings: List<Standing>, in_use: List<Bool> }
+
+fn expect_allowed(model: [ModelLink], before: Seen, seen: Seen) {
+  Seen { standings, in_use } = seen
+  links = [0, 1, 2]
+  var due = standings.map(standing => standing is :healthy)
+  for i in links {
+    if standings[i] is :recovering and before.standings[i] is :recovering and before.in_use[i] {
+      due[i] = true
+    }
+  }
+
+  // If links change together, a recovering one may have been the last resort in between, and
+  // stayed.
+  early = links.filter(i => standings[i] is :recovering and in_use[i])
+  expect early.size <= 1
+  if links.count(i => standings[i] != before.standings[i]) > 1 {
+    for i in early { due[i] = true }
+  }
+
+  if due.has(true) or standings.all(standing => standing is :silent) {
+    expect in_use == due
     return
   }
 
   expect in_use.count(is_used => is_used) == 1
-  chosen = model[in_use.find(true) else panic("one link is in use")]
-  expect chosen.answers and model.all(link => not link.answers or chosen.points() <= link.points())
+  chosen = in_use.find(true) else panic("one link is in use")
+  best: Standing = if standings.has(:recovering) { :recovering } else { :suppressed }
+  expect standings[chosen] == best
+  for rival in links.filter(i => standings[i] == best) {
+    expect model[chosen].points() <= model[rival].points()
+    if best is :recovering and rival < chosen {
+      expect model[chosen].points() < model[rival].points()
+    }
+  }
 }
 
-fn expect_as_modeled(timeline: [Beats], pace: Pace) {
+fn expect_as_modeled(timeline: [Beats], pace: Pace, rows: [Rows] = [Rows {}, Rows {}, Rows {}]) {
   // The quiet end gives the links time to cool.
   beats = timeline + List.filled(40, timeline.last() else Beats { a: :up, b: :up, c: :up })
   scripts = [beats.map(all => all.a), beats.map(all => all.b), beats.map(all => all.c)]
@@ -219,7 +272,7 @@ fn expect_as_modeled(timeline: [Beats], pace: Pace) {
   start = Clock.monotonic()
   var heard = List<(Duration, Int, Bool)>()
   simulate(only: [], () => tasks.limit_waits(1s * beats.size - 100ms, () => {
-    run(names, names.map(_ => Rows {}), policy, paced, text => {
+    run(names, rows, policy, paced, text => {
       for line in text.lines() {
         [_, action, name, ..] = line.words().list() else panic("a line has five fields")
         link = names.find_where(each => each == name) else panic("it names one of the links")
@@ -228,13 +281,18 @@ fn expect_as_modeled(timeline: [Beats], pace: Pace) {
     })
   }))
 
-  var model = List.filled(3, ModelLink {})
+  var model = rows.map(each => ModelLink { rows: each })
+  var before = Seen { standings: List.filled(3, Standing.silent), in_use: List.filled(3, false) }
   for now in 0..beats.size * 8 - 1 {
     // Probes begin and end at even ticks, and the routes are compared in between.
     if now % 2 == 1 {
-      expect_allowed(model, List.filled_by(3, i => {
+      in_use = List.filled_by(3, i => {
         heard.last_where(((at, link, _)) => at <= tick * now and link == i) is some((_, _, true))
-      }))
+      })
+
+      seen = Seen { standings: model.map(link => link.standing()), in_use }
+      expect_allowed(model, before, seen)
+      before = seen
     }
 
     for i in 0..3 {
@@ -286,21 +344,33 @@ test "links with no room to spare are routed as the model says" (
   expect_as_modeled(if has_flapped { all_flap + beats } else { beats }, crowded)
 }
 
+type Short = Int where 1 <= it <= 4
+data ShortRows { fall: Short, rise: Short }
+
+test "links with rows of their own are routed as the model says" (
+  timeline: Timeline,
+  lengths: [ShortRows; 3],
+  has_flapped: Bool,
+) {
+  // Every link falls twice, whatever its rows.
+  outage = List.filled_by(10, i => all_flap[if i % 5 == 0 { 0 } else { 1 }])
+  rows = lengths.map(each => Rows { fall: each.fall, rise: each.rise })
+  expect_as_modeled(if has_flapped { outage + timeline } else { timeline }, roomy, rows)
+}
+
 test "with lost and late replies, a dead link is never used and nothing is announced twice" {
   names: List<Text> = ["u", "udhuU", "dh"]
+  rows = each(Rows {}, Rows { fall: 2, rise: 2 })
   var actions = Map<Text, Text>()
   simulate(
-    () => tasks.limit_waits(
-      8.75s,
-      () => run(names, names.map(_ => Rows {}), policy, timing, text => {
-        for line in text.lines() {
-          [_, action, name, ..] = line.words().list() else panic("a line has five fields")
-          expect actions.get(name) != action
-          expect (action, name) != ("use", "dh")
-          actions[name] = action
-        }
-      }),
-    )
+    () => tasks.limit_waits(8.75s, () => run(names, names.map(_ => rows), policy, timing, text => {
+      for line in text.lines() {
+        [_, action, name, ..] = line.words().list() else panic("a line has five fields")
+        expect actions.get(name) != action
+        expect (action, name) != ("use", "dh")
+        actions[name] = action
+      }
+    }))
   ) catch probing.CannotProbe(problem) {
     // A probe that can't be made ends the run, but only if it's the link's first.
     first = probing.Prober.probe.calls.first_where(call => call.args.name == problem.name)
