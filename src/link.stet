@@ -1,5 +1,5 @@
 // What the probes have shown about one link.
-import ./history { History, RowLength, Verdict }
+import ./history { History, Probe, RowLength, Verdict, shows_row }
 import ./penalty { Penalty, Policy }
 
 // A recovering link answers too, but hasn't had its row of replies since it was silent.
@@ -17,6 +17,10 @@ pub type Link {
   pub readonly penalty: Penalty = Penalty.new(),
   pub readonly history: History = History.new(),
 }
+  // A row takes effect at once.
+  claim if shows_row(@history.probes, :failed, @rows.fall) { @status is :silent }
+  claim if shows_row(@history.probes, :answered, 1) { @status is :answering | :recovering }
+  claim if shows_row(@history.probes, :answered, @rows.rise) { @status is :answering }
 
 pub fn Link.new(rows: Rows = Rows {}) -> Link {
   claim result.rows == rows and result.status is :unknown and result.newest_probe == 0
@@ -33,6 +37,36 @@ pub fn Link.begin_probe(edit self, probe: Int) {
 }
 
 pub fn Link.record(edit self, verdict: Verdict, policy: Policy, now: MonotonicTime) {
+  claim @rows == old @rows and history.is_after_end(@history.probes, old @history.probes, verdict)
+
+  // Only a row changes the status, and only a link that has been silent has to rise.
+  claim @status == old @status or match @status {
+    :unknown => false
+    :silent => shows_row(@history.probes, :failed, @rows.fall)
+    :recovering => old @status is :silent and shows_row(@history.probes, :answered, 1)
+    :answering =>
+      shows_row(@history.probes, :answered, if old @status is :unknown { 1 } else { @rows.rise })
+  }
+
+  // A late result never overrides a newer one.
+  claim if verdict.outcome is :answered
+      and history.is_overtaken(old @history.probes, verdict.probe, :failed) {
+    @status == old @status
+  }
+
+  claim if verdict.outcome is :failed
+      and history.is_overtaken(old @history.probes, verdict.probe, :answered) {
+    @status == old @status
+  }
+
+  // Nor does a probe's second verdict change anything.
+  claim if not (old @history.probes).has(Probe { number: verdict.probe, state: :running }) {
+    @status == old @status
+  }
+
+  // A reply never costs a link anything.
+  claim if verdict.outcome is :answered { not is_drop(old @status, @status) }
+
   // Every drop is counted and penalized, exactly once.
   claim if is_drop(old @status, @status) {
     @drops == old @drops + 1 and penalty.is_after_drop(@penalty, old @penalty, policy, now)
@@ -42,10 +76,11 @@ pub fn Link.record(edit self, verdict: Verdict, policy: Policy, now: MonotonicTi
   claim is_drop(old @status, @status)
     or (@drops == old @drops and identical(@penalty, old @penalty))
 
+  was_answering = @answers()
   @history.end(verdict)
   if verdict.outcome is not :passed_over { @newest_probe = max(@newest_probe, verdict.probe) }
   if @history.has_row(:failed, @rows.fall) {
-    if @answers() {
+    if was_answering {
       @drops += 1
       @penalty.add_drop(policy, now)
     }
@@ -87,7 +122,7 @@ pub proof fn later_probe_decides(
   claim after_both(link, later, earlier, policy, now).answers() == (later.outcome is :answered)
 }
 
-spec fn after_both(
+fn after_both(
   link: Link,
   first: Verdict,
   second: Verdict,

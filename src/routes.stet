@@ -37,6 +37,13 @@ pub fn Routes.update(edit self, links: [Link], policy: Policy, now: MonotonicTim
     }
   }
 
+  // A link that carries traffic and answers loses it only for a drop or a suppression.
+  claim every i in 0..links.size {
+    if has_stayed_in_use(i, old self, links[i]) and answers(links[i]) {
+      @announced[i] is :in_use or is_suppressed(links[i], now)
+    }
+  }
+
   // Every change is announced, and nothing else is.
   claim every i in 0..links.size {
     if @announced[i] != (old @announced)[i] {
@@ -62,6 +69,25 @@ pub fn Routes.update(edit self, links: [Link], policy: Policy, now: MonotonicTim
   chosen = @choose(links, policy, now)
   var added = List<Change>(), removed = List<Change>()
   for link, route in chosen {
+    invariant every change in added { change.link < link and change.route is :in_use }
+    invariant every change in removed { change.link < link and change.route is not :in_use }
+    invariant every change in added { 0 <= change.link and chosen[change.link] is :in_use }
+    invariant every change in removed { 0 <= change.link and chosen[change.link] is not :in_use }
+    invariant every later in 0..added.size {
+      every earlier in 0..later { added[earlier].link < added[later].link }
+    }
+
+    invariant every later in 0..removed.size {
+      every earlier in 0..later { removed[earlier].link < removed[later].link }
+    }
+
+    invariant every i in 0..link {
+      if chosen[i] != @announced[i] {
+        added.has(Change { link: i, route: chosen[i] })
+          or removed.has(Change { link: i, route: chosen[i] })
+      }
+    }
+
     if route == @announced[link] { continue }
     if route is :in_use {
       added.push(Change { link, route })
@@ -135,8 +161,12 @@ fn Routes.keeps(self, position: Int, link: Link, now: MonotonicTime) -> Bool {
 
 // Of the links that are only recovering, returns the first that has the lowest penalty.
 fn steadiest_recovering(links: [Link], policy: Policy, now: MonotonicTime) -> Int? {
+  claim is_first_recovering(result, links.size, links, policy, now)
+
   var best: Int? = none
   for i, link in links {
+    invariant is_first_recovering(best, i, links, policy, now)
+
     if not link.is_only_recovering(now) { continue }
     if best is some(rival) {
       is_steadier = link.penalty.points(policy, now) < links[rival].penalty.points(policy, now)
@@ -152,6 +182,14 @@ fn steadiest_recovering(links: [Link], policy: Policy, now: MonotonicTime) -> In
 // Returns the steadiest link that answers, if all that do are suppressed. The `current` routes only
 // break ties.
 fn steadiest_suppressed(links: [Link], current: [Route]) -> Int? {
+  claim if result is some(b) {
+    0 <= b < links.size and links[b].answers() and every j in 0..links.size {
+      if links[j].answers() { release_time(links[b]) <= release_time(links[j]) }
+    }
+  } else {
+    every j in 0..links.size { not links[j].answers() }
+  }
+
   var best: Int? = none
   for i, link in links {
     invariant if best is some(b) {
@@ -225,6 +263,21 @@ spec fn may_be_used_early(
         and (is_suppressed(links[other], now)
           or (links[other].status is :recovering and not goes_before(other, i, links, policy, now)))
     }
+  }
+}
+
+// Whether `best` goes before the others that are only recovering, among the first `count` links.
+spec fn is_first_recovering(
+  best: Int?,
+  count: Int,
+  links: [Link],
+  policy: Policy,
+  now: MonotonicTime,
+) -> Bool {
+  if count > links.size { return false }
+  first = best else return every i in 0..count { not links[i].is_only_recovering(now) }
+  0 <= first < count and links[first].is_only_recovering(now) and every i in 0..count {
+    if links[i].is_only_recovering(now) { not goes_before(i, first, links, policy, now) }
   }
 }
 
