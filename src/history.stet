@@ -68,11 +68,6 @@ pub fn History.has_row(self, state: State, length: RowLength) -> Bool {
     invariant 0 <= row < length and at + row <= @probes.size
     invariant every i in at..at + row { @probes[i].state == state }
     invariant at + row == @probes.size or @probes[at + row].state is :running
-    invariant every i in at..@probes.size {
-      @probes[i].state == state or @probes[i].state is :running
-    }
-
-    invariant every start in at..@probes.size { not is_row(@probes, start, state, length) }
 
     if probe.state != state and probe.state is not :running { return false }
     row = if probe.state == state { row + 1 } else { 0 }

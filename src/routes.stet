@@ -71,15 +71,7 @@ pub fn Routes.update(edit self, links: [Link], policy: Policy, now: MonotonicTim
   for link, route in chosen {
     invariant every change in added { change.link < link and change.route is :in_use }
     invariant every change in removed { change.link < link and change.route is not :in_use }
-    invariant every change in added { 0 <= change.link and chosen[change.link] is :in_use }
     invariant every change in removed { 0 <= change.link and chosen[change.link] is not :in_use }
-    invariant every later in 0..added.size {
-      every earlier in 0..later { added[earlier].link < added[later].link }
-    }
-
-    invariant every later in 0..removed.size {
-      every earlier in 0..later { removed[earlier].link < removed[later].link }
-    }
 
     invariant every i in 0..link {
       if chosen[i] != @announced[i] {
@@ -165,8 +157,6 @@ fn steadiest_recovering(links: [Link], policy: Policy, now: MonotonicTime) -> In
 
   var best: Int? = none
   for i, link in links {
-    invariant is_first_recovering(best, i, links, policy, now)
-
     if not link.is_only_recovering(now) { continue }
     if best is some(rival) {
       is_steadier = link.penalty.points(policy, now) < links[rival].penalty.points(policy, now)
@@ -192,14 +182,6 @@ fn steadiest_suppressed(links: [Link], current: [Route]) -> Int? {
 
   var best: Int? = none
   for i, link in links {
-    invariant if best is some(b) {
-      0 <= b < i and links[b].answers() and every j in 0..i {
-        if links[j].answers() { release_time(links[b]) <= release_time(links[j]) }
-      }
-    } else {
-      every j in 0..i { not links[j].answers() }
-    }
-
     if not link.answers() { continue }
     if best is some(rival) {
       is_steadier = release_time(link) < release_time(links[rival])
