@@ -122,6 +122,7 @@ pub proof fn later_probe_decides(
   claim after_both(link, later, earlier, policy, now).answers() == (later.outcome is :answered)
 }
 
+// Only claims call this. As a spec function, it would have to be proved to return.
 fn after_both(
   link: Link,
   first: Verdict,
