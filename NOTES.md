@@ -29,10 +29,10 @@
    being probed. So it refuses to start unless the free files hold every link's need.
 10. A probe that can't be started counts neither for nor against its link, and is logged. Rows pass
     over it, as they do over one that was skipped.
-11. A link goes on answering until it has a row of `--fall` failures. Failed probes that make no such
-    row never withdraw it or add to its penalty.
-12. A silent link answers again with one reply, and is then recovering until it has a row of `--rise`
-    replies. It's put into use before that only if every link that answers is recovering or
+11. A link goes on answering until it has a row of `--fall` failures. Failed probes that make no
+    such row never withdraw it or add to its penalty.
+12. A silent link answers again with one reply, and is then recovering until it has a row of
+    `--rise` replies. It's put into use before that only if every link that answers is recovering or
     suppressed. Then it goes before any that's suppressed, if it isn't suppressed itself.
 13. A recovering link that's in use and isn't suppressed stays in use until it falls.
 
@@ -42,13 +42,13 @@
 - A drop is a change from answering to not answering. A long outage is one drop, and a link that
   has never answered has none. Drops count while a link is recovering, suppressed or brought back.
 - A penalty that equals a threshold hasn't crossed it.
-- The steadiest link is the one with the lowest penalty. In a tie, the one in use stays, or else
-  the one that was listed first is chosen.
+- The steadiest link is the one with the lowest penalty. In a tie between suppressed links, the one
+  in use stays, or else the one that was listed first is chosen.
 - Any exit code but 0, death by a signal, or a timeout is a failure. At `--fall 1` one timeout is a
   drop even while newer probes are running, unless one of them has answered.
 - A link that falls before it has ever answered is silent like any other, so it has to rise.
-- The number in `--fall` or `--rise` is written in digits alone. A bad one is refused even if a later
-  one would replace it.
+- The number in `--fall` or `--rise` is written in digits alone. A bad one is refused even if a
+  later one would replace it.
 - The limit on processes isn't checked, though rule 9 depends on it.
 - A link's first probe that can't be started ends the command, unless a later one of that link
   already has a result.

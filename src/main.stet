@@ -26,8 +26,8 @@ data Options {
   penalty: Points = 1000,  // what each drop adds
   interval: Period = 5s,   // how often to probe each link
   timeout: Period = 2s,    // how long a probe may take
-  fall: List<Text>,        // how many probes in a row must fail before a link is silent (default 1)
-  rise: List<Text>,        // how many in a row must answer before it's used again (default 1)
+  fall: List<Text>,        // failures in a row that make a link silent, 1 by default
+  rise: List<Text>,        // replies in a row before it's used again, 1 by default
 } where reuse < suppress, "--reuse has to be below --suppress"
 
 Options is cli.Cli {
