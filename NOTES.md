@@ -1,10 +1,14 @@
 # Notes
 
 ## Open questions about the spec
-- **At the start, does a reply put a link into use if a later probe has already failed?** Here it
-  doesn't, as for a silent link, since a late reply never overrides a newer result. So with `--fall`
-  above 1, a link stays unannounced for as long as a failure overtakes each of its replies and the
-  failures make no row.
+- **Should a standby stay out for an ordinary link that answers, but is suppressed or recovering?**
+  The ticket for `--standby` says that it stays out while any ordinary link answers. But one link has
+  to be in use (rule 1), and the ticket doesn't change rules 2 and 12, which can forbid using the
+  ordinary one. Here those rules win, in just the three cases of rule 14. So the office pays for the
+  standby until the ordinary link has cooled and risen. To save that, rules 2 and 12 have to change,
+  and so does SPEC.md's "a suppressed link stays out until it has cooled".
+- **In the first two of those cases, is one standby used, or every one that could be?** Here they're
+  chosen as if no ordinary link answered, so several can be in use.
 
 ## Rules that must always hold
 1. While any link answers, the office has one in use. The last link that answers is never
@@ -14,8 +18,9 @@
    was brought back.
 3. A link is suppressed when drops take its penalty above the upper threshold, and released when
    halving takes it below the lower one. A suppression has no ceiling.
-4. A link that answers and is neither recovering nor suppressed is in use, and one that doesn't
-   answer isn't. So when no link answers, all are withdrawn. Each change is announced, once.
+4. A link that answers and is neither recovering nor suppressed is in use, unless it's a standby and
+   an ordinary link is in use. One that doesn't answer isn't. So when no link answers, all are
+   withdrawn. Each change is announced, once, and at a handover the `use` comes first.
 5. A late reply never overrides a newer result. A row counts only if no later probe has had the
    opposite result.
 6. A hung probe never delays another link's probe, or prevents a shutdown, however many of them
@@ -34,7 +39,15 @@
 12. A silent link answers again with one reply, and is then recovering until it has a row of
     `--rise` replies. It's put into use before that only if every link that answers is recovering or
     suppressed. Then it goes before any that's suppressed, if it isn't suppressed itself.
-13. A recovering link that's in use and isn't suppressed stays in use until it falls.
+13. A recovering link that's in use and isn't suppressed stays in use until it falls, or if it's a
+    standby, until an ordinary link is put into use.
+14. A standby is never in use beside an ordinary link. It stays out while an ordinary link answers,
+    unless rule 2 or 12 keeps out every one that does. They keep out an ordinary link that's:
+    - suppressed, while a link that isn't suppressed answers
+    - recovering and not in use, while a link that's neither recovering nor suppressed answers
+    - suppressed, while a steadier suppressed link answers.
+15. A standby is probed, penalized and suppressed like any link. Standing by is never a drop, and
+    adds nothing to a penalty.
 
 ## Other rules
 - The probe program has to be on a disk that doesn't hang, or rule 6 fails. If a probe is stopped
@@ -42,10 +55,14 @@
 - A drop is a change from answering to not answering. A long outage is one drop, and a link that
   has never answered has none. Drops count while a link is recovering, suppressed or brought back.
 - A penalty that equals a threshold hasn't crossed it.
-- The steadiest link is the one with the lowest penalty. In a tie between suppressed links, the one
-  in use stays, or else the one that was listed first is chosen.
+- The steadiest link is the one with the lowest penalty. In a tie between suppressed links, an
+  ordinary link goes before a standby. After that the one in use stays, or else the one that was
+  listed first is chosen.
 - Any exit code but 0, death by a signal, or a timeout is a failure. At `--fall 1` one timeout is a
   drop even while newer probes are running, unless one of them has answered.
+- At the start too, a reply doesn't put a link into use if a later probe has already failed. So with
+  `--fall` above 1, a link stays unannounced for as long as a failure overtakes each of its replies
+  and the failures make no row.
 - A link that falls before it has ever answered is silent like any other, so it has to rise.
 - The number in `--fall` or `--rise` is written in digits alone. A bad one is refused even if a
   later one would replace it.
@@ -70,7 +87,8 @@
 - A probe that times out before its program has started counts as unanswered.
 - If the reader of the announcements falls behind, it next hears how the routes stand by then, and
   not every change in between. Penalties still count every drop. A link that fell meanwhile and is
-  still recovering is withdrawn as `silent`, unless it's suppressed or is the last resort.
+  still recovering is withdrawn as `silent`, even if it's a standby, unless it's suppressed or is
+  the last resort.
 - Penalties aren't saved, so a restart forgets them.
 - A link's name is one printable word that doesn't begin with - or +, and may be listed only once.
 - Penalties and thresholds are whole numbers from 1, the lower threshold is below the upper one, and
