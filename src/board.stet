@@ -1,7 +1,7 @@
 // The links' state, which the probes write and the announcer reads. Neither waits for the other.
 import tasks
 import ./history { Verdict }
-import ./link { Link, Rows }
+import ./link { Link }
 import ./penalty { Policy }
 import ./running { Room, Running }
 
@@ -27,13 +27,8 @@ pub type Links {
   is_unread: Bool = false,
 }
 
-// `rows` has an item for each link.
-pub fn Links.new(rows: [Rows], policy: Policy, room: Room) -> Links {
-  Links {
-    policy,
-    links: rows.map(each => Link.new(each)),
-    running: List.filled(rows.size, Running.new(room)),
-  }
+pub fn Links.new(links: [Link], policy: Policy, room: Room) -> Links {
+  Links { policy, links, running: List.filled(links.size, Running.new(room)) }
 }
 
 // Returns the number for a new round of probes.

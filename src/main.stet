@@ -7,7 +7,7 @@ import io
 import net
 import sockets
 import tasks
-import ./link { Rows }
+import ./link { Link, Rows }
 import ./messages { Backlog, ErrorStream, Messages, StandardError }
 import ./monitor
 import ./open_files
@@ -69,13 +69,13 @@ fn write_lines(lines: Str) {
   for line in lines.lines() { io.write_stdout("{line}\n") }
 }
 
-fn read_rows(options: Options) -> List<Rows> {
+fn read_links(options: Options) -> List<Link> {
   falls = row_option.read("--fall", options.fall, options.links)
   rises = row_option.read("--rise", options.rise, options.links)
-  List.filled_by(options.links.size, i => Rows { fall: falls[i], rise: rises[i] })
+  List.filled_by(options.links.size, i => Link.new(Rows { fall: falls[i], rise: rises[i] }))
 }
 
-fn watch(options: Options, rows: [Rows], timing: Timing, probe_errors: net.ConnId) -> u8 {
+fn watch(options: Options, links: [Link], timing: Timing, probe_errors: net.ConnId) -> u8 {
   // These would block every probe, and a shutdown, while their reader is behind.
   claim never uses Log
   claim never uses Stdout except [io.write_stdout]
@@ -88,7 +88,7 @@ fn watch(options: Options, rows: [Rows], timing: Timing, probe_errors: net.ConnI
   }
 
   with Prober = ProbeProgram { program: options.probe, errors: probe_errors } {
-    monitor.run(options.links, rows, policy, timing, write_lines) catch e {
+    monitor.run(options.links, links, policy, timing, write_lines) catch e {
       return match e {
         CannotProbe(problem) => report(2, "flapdamp: {problem}")
         io.Error { reason: :canceled, .. } => 0  // A signal came while nobody was reading.
@@ -106,7 +106,7 @@ fn main() -> u8 {
     return cli.report(cli.invalid("flapdamp", "a link is listed twice"))
   }
 
-  rows = read_rows(options) catch e {
+  links = read_links(options) catch e {
     return cli.report(cli.invalid("flapdamp", "{e.option} {e.problem.message}"))
   }
 
@@ -145,7 +145,7 @@ fn main() -> u8 {
         [:int, :term, :hup],
         shutdown_grace,
         () => tasks.cancel_when(
-          () => watch(options, rows, timing, probe_errors.id()),
+          () => watch(options, links, timing, probe_errors.id()),
           () => messages.collect(from_probes),
         ),
       )

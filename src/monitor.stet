@@ -2,17 +2,23 @@
 import tasks
 import time
 import ./board { Board, Links }
-import ./link { Link, Rows }
+import ./link { Link }
 import ./penalty { Policy }
 import ./probing { Timing }
 import ./routes { Change, Routes }
 
 // Runs until it's canceled. `print` is given whole lines. If it's slow, the probes go on, and the
 // next announcements are of the routes as they should be by then.
-pub fn run<E>(names: [Text], rows: [Rows], policy: Policy, timing: Timing, print: fn(Str) fails E) {
-  require rows.size == names.size
+pub fn run<E>(
+  names: [Text],
+  links: [Link],
+  policy: Policy,
+  timing: Timing,
+  print: fn(Str) fails E,
+) {
+  require links.size == names.size
 
-  with Board = Links.new(rows, policy, timing.room) {
+  with Board = Links.new(links, policy, timing.room) {
     _ = tasks.all(() => announce_changes(names, policy, print), () => probing.run(names, timing))
   }
 }

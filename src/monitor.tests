@@ -1,6 +1,7 @@
 // A link's name is its script (see fake_links.tests). It's probed once a second, from 0s.
 import sim
 import ./fake_links { Counter, FakeLinks, Probes }
+import ./link { Rows }
 import ./messages { Backlog, Messages }
 import ./probing { Timing }
 import ./running
@@ -21,7 +22,8 @@ fn announcements(
   sim.set_max_delay(0ms)
   start = Clock.monotonic()
   var heard = List<Text>()
-  tasks.limit_waits(duration, () => run(names, names.map(_ => rows), policy, timing, text => {
+  links = names.map(_ => Link.new(rows))
+  tasks.limit_waits(duration, () => run(names, links, policy, timing, text => {
     seconds = (Clock.monotonic() - start).float_seconds().to_fixed(1)
     for line in text.lines() { heard.push("{seconds} {line.cut(' ').1 else ""}") }
     if print_time > 0s { _ = tasks.sleep(print_time) }
@@ -272,7 +274,7 @@ fn expect_as_modeled(timeline: [Beats], pace: Pace, rows: [Rows] = [Rows {}, Row
   start = Clock.monotonic()
   var heard = List<(Duration, Int, Bool)>()
   simulate(only: [], () => tasks.limit_waits(1s * beats.size - 100ms, () => {
-    run(names, rows, policy, paced, text => {
+    run(names, rows.map(each => Link.new(each)), policy, paced, text => {
       for line in text.lines() {
         [_, action, name, ..] = line.words().list() else panic("a line has five fields")
         link = names.find_where(each => each == name) else panic("it names one of the links")
@@ -361,17 +363,16 @@ test "links with rows of their own are routed as the model says" (
 test "with lost and late replies, a dead link is never used and nothing is announced twice" {
   names: List<Text> = ["u", "udhuU", "dh"]
   rows = each(Rows {}, Rows { fall: 2, rise: 2 })
+  links = names.map(_ => Link.new(rows))
   var actions = Map<Text, Text>()
-  simulate(
-    () => tasks.limit_waits(8.75s, () => run(names, names.map(_ => rows), policy, timing, text => {
-      for line in text.lines() {
-        [_, action, name, ..] = line.words().list() else panic("a line has five fields")
-        expect actions.get(name) != action
-        expect (action, name) != ("use", "dh")
-        actions[name] = action
-      }
-    }))
-  ) catch probing.CannotProbe(problem) {
+  simulate(() => tasks.limit_waits(8.75s, () => run(names, links, policy, timing, text => {
+    for line in text.lines() {
+      [_, action, name, ..] = line.words().list() else panic("a line has five fields")
+      expect actions.get(name) != action
+      expect (action, name) != ("use", "dh")
+      actions[name] = action
+    }
+  }))) catch probing.CannotProbe(problem) {
     // A probe that can't be made ends the run, but only if it's the link's first.
     first = probing.Prober.probe.calls.first_where(call => call.args.name == problem.name)
     expect first?.result is some(:not_made(_) | :malformed)

@@ -1,7 +1,7 @@
 import sim
 import ./board { Links }
 import ./fake_links { Counter, FakeLinks, Probes }
-import ./link { Rows }
+import ./link { Link, Rows }
 import ./messages { Backlog, Messages }
 import ./penalty { Policy }
 import ./probe_program
@@ -26,7 +26,7 @@ fn statuses(
 ) -> List<Text> {
   sim.set_max_delay(0ms)
   var seen: List<Text> = List.filled(names.size, "")
-  with Board = Links.new(names.map(_ => rows), policy, pace.room) {
+  with Board = Links.new(names.map(_ => Link.new(rows)), policy, pace.room) {
     _ = tasks.all(
       () => for second in 0..seconds {
         _ = tasks.sleep(if second == 0 { 750ms } else { 1s })
@@ -172,7 +172,7 @@ test "a first probe that's late to say it can't be made fails the run only if no
 test "stopping ends hung probes at once, and isn't a drop" {
   sim.set_max_delay(0ms)
   start = Clock.monotonic()
-  with Board = Links.new([Rows {}], policy, timing.room) {
+  with Board = Links.new([Link.new()], policy, timing.room) {
     tasks.limit_waits(2.5s, () => run(["uh"], timing))
     expect Board.read_links()[0].answers()
   }
@@ -182,7 +182,7 @@ test "stopping ends hung probes at once, and isn't a drop" {
 
 test "stopping doesn't close a gap, and so doesn't complete a row" {
   sim.set_max_delay(0ms)
-  with Board = Links.new([Rows { fall: 2 }], policy, timing.room) {
+  with Board = Links.new([Link.new(Rows { fall: 2 })], policy, timing.room) {
     tasks.limit_waits(3.5s, () => run(["udhd"], timing))
     expect Board.read_links()[0].answers()
   }
