@@ -10,6 +10,7 @@ pub data Rows { fall: RowLength = 1, rise: RowLength = 1 }
 
 pub type Link {
   pub readonly rows: Rows,
+  pub readonly is_standby: Bool,  // Only the routes go by this. Any other link is called ordinary.
   pub readonly status: Status = :unknown,
   // The latest probe that has a result. They're numbered from 1 in the order that they start.
   pub readonly newest_probe: Int = 0,
@@ -22,11 +23,11 @@ pub type Link {
   claim if shows_row(@history.probes, :answered, 1) { @status is :answering | :recovering }
   claim if shows_row(@history.probes, :answered, @rows.rise) { @status is :answering }
 
-pub fn Link.new(rows: Rows = Rows {}) -> Link {
+pub fn Link.new(rows: Rows = Rows {}, is_standby: Bool = false) -> Link {
   claim result.rows == rows and result.status is :unknown and result.newest_probe == 0
   claim result.penalty.suppressed_until is none and result.penalty.points_at_last_drop == 0.0
 
-  Link { rows }
+  Link { rows, is_standby }
 }
 
 // Every probe that's begun has to get a verdict, or it leaves a gap in the rows forever.

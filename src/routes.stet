@@ -126,7 +126,11 @@ fn Routes.choose(self, links: [Link], policy: Policy, now: MonotonicTime) -> Lis
     any i in 0..links.size { result[i] is :in_use }
   }
 
-  is_used = List.filled_by(links.size, i => links[i].is_healthy(now) or @keeps(i, links[i], now))
+  can_spare_standbys = @can_use_ordinary(links, now)
+  is_used = List.filled_by(links.size, i => {
+    @is_due(i, links[i], now) and not (links[i].is_standby and can_spare_standbys)
+  })
+
   fallback = if is_used.has(true) {
     none
   } else {
@@ -144,14 +148,27 @@ fn Routes.choose(self, links: [Link], policy: Policy, now: MonotonicTime) -> Lis
   })
 }
 
-// A recovering link that's in use and isn't suppressed stays in use until it falls.
-fn Routes.keeps(self, position: Int, link: Link, now: MonotonicTime) -> Bool {
-  link.is_only_recovering(now)
-    and @announced[position] is :in_use
-    and @drops[position] == link.drops
+// Whether an ordinary link that isn't suppressed may be used. It isn't enough that one answers: a
+// recovering link isn't put into use while any link is healthy, even a standby.
+fn Routes.can_use_ordinary(self, links: [Link], now: MonotonicTime) -> Bool {
+  must_rise = links.any(link => link.is_healthy(now))
+  for i, link in links {
+    if link.is_standby { continue }
+    if @is_due(i, link, now) or (link.is_only_recovering(now) and not must_rise) { return true }
+  }
+
+  false
 }
 
-// Of the links that are only recovering, returns the first that has the lowest penalty.
+// Whether a link, if it's ordinary, is to be used whatever the others do. A recovering link that's
+// in use and isn't suppressed stays in use until it falls.
+fn Routes.is_due(self, position: Int, link: Link, now: MonotonicTime) -> Bool {
+  has_stayed = @announced[position] is :in_use and @drops[position] == link.drops
+  link.is_healthy(now) or (link.is_only_recovering(now) and has_stayed)
+}
+
+// Of the links that are only recovering, returns the first that has the lowest penalty. Any
+// ordinary link goes before a standby.
 fn steadiest_recovering(links: [Link], policy: Policy, now: MonotonicTime) -> Int? {
   claim is_first_recovering(result, links.size, links, policy, now)
 
@@ -159,8 +176,13 @@ fn steadiest_recovering(links: [Link], policy: Policy, now: MonotonicTime) -> In
   for i, link in links {
     if not link.is_only_recovering(now) { continue }
     if best is some(rival) {
-      is_steadier = link.penalty.points(policy, now) < links[rival].penalty.points(policy, now)
-      if not is_steadier { continue }
+      is_better = if link.is_standby == links[rival].is_standby {
+        link.penalty.points(policy, now) < links[rival].penalty.points(policy, now)
+      } else {
+        links[rival].is_standby
+      }
+
+      if not is_better { continue }
     }
 
     best = i
@@ -169,8 +191,8 @@ fn steadiest_recovering(links: [Link], policy: Policy, now: MonotonicTime) -> In
   best
 }
 
-// Returns the steadiest link that answers, if all that do are suppressed. The `current` routes only
-// break ties.
+// Returns the steadiest link that answers, if all that do are suppressed. Only a tie goes to an
+// ordinary link before a standby, and then to one that the `current` routes use.
 fn steadiest_suppressed(links: [Link], current: [Route]) -> Int? {
   claim if result is some(b) {
     0 <= b < links.size and links[b].answers() and every j in 0..links.size {
@@ -184,11 +206,15 @@ fn steadiest_suppressed(links: [Link], current: [Route]) -> Int? {
   for i, link in links {
     if not link.answers() { continue }
     if best is some(rival) {
-      is_steadier = release_time(link) < release_time(links[rival])
-      wins_tie = release_time(link) == release_time(links[rival])
-        and current[i] is :in_use
-        and current[rival] is not :in_use
-      if not is_steadier and not wins_tie { continue }
+      is_better = if release_time(link) != release_time(links[rival]) {
+        release_time(link) < release_time(links[rival])
+      } else if link.is_standby != links[rival].is_standby {
+        links[rival].is_standby
+      } else {
+        current[i] is :in_use and current[rival] is not :in_use
+      }
+
+      if not is_better { continue }
     }
 
     best = i

@@ -11,8 +11,14 @@ fn Link.probe(edit self, answers: Bool, at: MonotonicTime) {
 }
 
 // A link that dropped this many times at one instant. Three drops suppress it for two minutes.
-fn flapped(drops: Int, at: MonotonicTime, answers: Bool = true, rows: Rows = Rows {}) -> Link {
-  var link = Link.new(rows)
+fn flapped(
+  drops: Int,
+  at: MonotonicTime,
+  answers: Bool = true,
+  rows: Rows = Rows {},
+  is_standby: Bool = false,
+) -> Link {
+  var link = Link.new(rows, is_standby)
   for probe in 1..=drops * 2 { link.probe(probe % 2 == 1, at) }
   link.probe(answers, at)
   link
@@ -20,6 +26,12 @@ fn flapped(drops: Int, at: MonotonicTime, answers: Bool = true, rows: Rows = Row
 
 // The same, but it needs two more replies to rise.
 fn recovering(drops: Int, at: MonotonicTime) -> Link { flapped(drops, at, rows: Rows { rise: 3 }) }
+
+fn standby(drops: Int, at: MonotonicTime) -> Link { flapped(drops, at, is_standby: true) }
+
+fn recovering_standby(drops: Int, at: MonotonicTime) -> Link {
+  flapped(drops, at, rows: Rows { rise: 3 }, is_standby: true)
+}
 
 // The routes that follow the announced ones, if no link has dropped since.
 fn chosen(links: [Link], announced: [Route], now: MonotonicTime) -> List<Route> {
@@ -120,6 +132,59 @@ test "if that link is the last resort, it stays in use from then on" {
   expect routes.update([flapped(0, now, false), recovering(1, now)], policy, now) == []
   expect routes.update([flapped(0, now), recovering(1, now)], policy, now)
     == [Change { link: 0, route: :in_use }]
+}
+
+test "a standby stays out while an ordinary link can be used, even a less steady one" {
+  now = Clock.monotonic()
+  expect used([standby(0, now), flapped(2, now), standby(1, now), flapped(0, now)], now) == [1, 3]
+}
+
+test "when no ordinary link answers, the standbys are chosen as any links would be" {
+  now = Clock.monotonic()
+  out = each(flapped(0, now, false), Link.new())
+  expect used([out, standby(0, now), standby(3, now), standby(2, now)], now) == [1, 3]
+  expect used([out, recovering_standby(1, now), standby(2, now)], now) == [2]
+  expect used([out, standby(3, now), recovering_standby(2, now), recovering_standby(1, now)], now)
+    == [3]
+  expect used([out, standby(4, now), standby(3, now)], now) == [2]
+}
+
+test "a recovering standby that's in use stays for another standby, but not for an ordinary link" {
+  now = Clock.monotonic()
+  (ours, current) = (recovering_standby(1, now), [Route.in_use, :withdrawn])
+  expect chosen([ours, standby(0, now)], current, now) == [:in_use, :in_use]
+  expect chosen([ours, each(flapped(2, now), recovering(2, now))], current, now)
+    == [:withdrawn, :in_use]
+}
+
+test "a recovering ordinary link goes before a recovering standby, even a steadier one" {
+  now = Clock.monotonic()
+  expect used([recovering_standby(1, now), recovering(2, now)], now) == [1]
+  expect used([recovering(2, now), recovering_standby(1, now), recovering(1, now)], now) == [2]
+}
+
+test "a recovering ordinary link doesn't replace healthy standbys, but keeps them out once in use" {
+  now = Clock.monotonic()
+  links = [recovering(1, now), standby(0, now), standby(2, now)]
+  expect used(links, now) == [1, 2]
+  expect chosen(links, [:in_use, :withdrawn, :withdrawn], now) == [:in_use, :withdrawn, :withdrawn]
+}
+
+test "a suppressed ordinary link stays out until it has cooled, if a standby isn't suppressed" {
+  now = Clock.monotonic()
+  links = [flapped(3, now), each(standby(0, now), recovering_standby(1, now))]
+  expect chosen(links, [:in_use, :withdrawn], now + 2m) == [:withdrawn, :in_use]
+  expect chosen(links, [:withdrawn, :in_use], now + 2m + 1us) == [:in_use, :withdrawn]
+}
+
+test "of suppressed links, a standby is brought back only if it's steadier than the ordinary ones" {
+  now = Clock.monotonic()
+  expect used([flapped(4, now), standby(3, now)], now) == [1]
+  expect used([standby(4, now), flapped(3, now)], now) == [1]
+  expect chosen([standby(3, now), flapped(3, now)], [:in_use, :withdrawn], now)
+    == [:withdrawn, :in_use]
+  expect chosen([flapped(3, now), standby(3, now)], [:withdrawn, :in_use], now)
+    == [:in_use, :withdrawn]
 }
 
 test "nothing is used if nothing answers" {
