@@ -45,6 +45,7 @@ fn describe(change: Change, name: Str, link: Link, policy: Policy, now: Monotoni
   is_suppressed = link.penalty.is_suppressed(now)
   (action, reason) = match change.route {
     :in_use => ("use", if link.is_healthy(now) { "answering" } else { "last-resort" })
+    :withdrawn if change.is_standing_by => ("withdraw", "standby")
     :withdrawn => ("withdraw", if is_suppressed { "suppressed" } else { "silent" })
     :undecided => panic("a link's status never goes back to unknown")
   }

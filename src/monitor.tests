@@ -18,11 +18,12 @@ fn announcements(
   duration: Duration,
   print_time: Duration = 0s,
   rows: Rows = Rows {},
+  standby: Str = "",
 ) -> List<Text> {
   sim.set_max_delay(0ms)
   start = Clock.monotonic()
   var heard = List<Text>()
-  links = names.map(_ => Link.new(rows))
+  links = names.map(name => Link.new(rows, name == standby))
   tasks.limit_waits(duration, () => run(names, links, policy, timing, text => {
     seconds = (Clock.monotonic() - start).float_seconds().to_fixed(1)
     for line in text.lines() { heard.push("{seconds} {line.cut(' ').1 else ""}") }
@@ -131,6 +132,54 @@ test "a suppressed link has to both cool and rise, in either order" {
 test "a slow reader hears of a fall, even if the link has answered since" {
   expect announcements(["u", "udu"], 1m, print_time: 10s, rows: Rows { rise: 30 })[2..]
     == ["10.0 withdraw udu silent penalty=536", "31.0 use udu answering penalty=125"]
+}
+
+test "a standby covers each outage and a suppression, and standing by costs it nothing" {
+  expect announcements(["ududu", "u"], 1m, standby: "u") == [
+    "0.0 use ududu answering penalty=0",
+    "0.0 withdraw u standby penalty=0",
+    "1.0 use u answering penalty=0",
+    "1.0 withdraw ududu silent penalty=1000",
+    "2.0 use ududu answering penalty=933",
+    "2.0 withdraw u standby penalty=0",
+    "3.0 use u answering penalty=0",
+    "3.0 withdraw ududu suppressed penalty=1871",
+    "16.2 use ududu answering penalty=750",
+    "16.2 withdraw u standby penalty=0",
+  ]
+}
+
+test "a standby that's out is probed, penalized and suppressed, with no further line" {
+  expect announcements(["uuuuuddu", "ududu"], 1m, standby: "ududu")[1..] == [
+    "0.0 withdraw ududu standby penalty=0",
+    "5.0 use ududu last-resort penalty=1628",
+    "5.0 withdraw uuuuuddu silent penalty=1000",
+    "7.0 use uuuuuddu answering penalty=871",
+    "7.0 withdraw ududu suppressed penalty=1418",
+  ]
+}
+
+test "a standby that's silent from the start is announced as silent, and only once" {
+  expect announcements(["u", "du"], 1m, standby: "du")[1..] == ["0.0 withdraw du silent penalty=0"]
+}
+
+test "a healthy standby is used until the ordinary link has risen" {
+  expect announcements(["udu", "u"], 1m, rows: Rows { rise: 3 }, standby: "u")[4..]
+    == ["4.0 use udu answering penalty=812", "4.0 withdraw u standby penalty=0"]
+}
+
+test "a recovering standby gives way at an ordinary link's first reply" {
+  expect announcements(["ddddu", "udu"], 1m, rows: Rows { rise: 9 }, standby: "udu")[3..] == [
+    "2.0 use udu last-resort penalty=933",
+    "4.0 use ddddu last-resort penalty=0",
+    "4.0 withdraw udu standby penalty=812",
+  ]
+}
+
+test "a slow reader hears that a standby fell, unless it has risen since" {
+  (rise, reason) = each((30, "silent"), (3, "standby"))
+  expect announcements(["su", "udu"], 1m, 10s, Rows { rise }, "udu")[1..]
+    == ["10.0 use su answering penalty=0", "10.0 withdraw udu {reason} penalty=536"]
 }
 
 // This model follows the words of SPEC.md, README.md and NOTES.md, an eighth of a second at a time,

@@ -5,7 +5,11 @@ import ./penalty { Policy }
 // A link's route is undecided until it first answers or falls.
 pub type Route = undecided | in_use | withdrawn
 
-pub data Change { link: Int, route: Route }
+pub data Change {
+  link: Int,
+  route: Route,
+  is_standing_by: Bool = false,  // whether it's withdrawn only for being a standby
+}
 
 // The routes as they were last announced, and how many drops each link had had by then. A link can
 // fall and answer again between two updates, and only its count shows that.
@@ -84,7 +88,7 @@ pub fn Routes.update(edit self, links: [Link], policy: Policy, now: MonotonicTim
     if route is :in_use {
       added.push(Change { link, route })
     } else {
-      removed.push(Change { link, route })
+      removed.push(Change { link, route, is_standing_by: @is_due(link, links[link], now) })
     }
   }
 
