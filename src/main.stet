@@ -28,6 +28,7 @@ data Options {
   timeout: Period = 2s,    // how long a probe may take
   fall: List<Text>,        // failures in a row that make a link silent, 1 by default
   rise: List<Text>,        // replies in a row before it's used again, 1 by default
+  standby: List<Text>,     // a link to keep out while an ordinary one can be used
 } where reuse < suppress, "--reuse has to be below --suppress"
 
 Options is cli.Cli {
@@ -41,6 +42,7 @@ Options is cli.Cli {
   timeout as "--timeout DURATION"
   fall as "--fall [LINK=]N"
   rise as "--rise [LINK=]N"
+  standby as "--standby LINK"
 }
 
 type Name = Text where is_name(it), "has to be one word that doesn't begin with - or +"
@@ -72,7 +74,9 @@ fn write_lines(lines: Str) {
 fn read_links(options: Options) -> List<Link> {
   falls = row_option.read("--fall", options.fall, options.links)
   rises = row_option.read("--rise", options.rise, options.links)
-  List.filled_by(options.links.size, i => Link.new(Rows { fall: falls[i], rise: rises[i] }))
+  List.filled_by(options.links.size, i => {
+    Link.new(Rows { fall: falls[i], rise: rises[i] }, options.standby.has(options.links[i]))
+  })
 }
 
 fn watch(options: Options, links: [Link], timing: Timing, probe_errors: net.ConnId) -> u8 {
@@ -104,6 +108,14 @@ fn main() -> u8 {
   options = cli.read<Options>("flapdamp") catch e { return cli.report(e) }
   if Set.of(options.links).size < options.links.size {
     return cli.report(cli.invalid("flapdamp", "a link is listed twice"))
+  }
+
+  if not options.standby.all(name => options.links.has(name)) {
+    return cli.report(cli.invalid("flapdamp", "--standby names a link that isn't listed"))
+  }
+
+  if options.links.all(name => options.standby.has(name)) {
+    return cli.report(cli.invalid("flapdamp", "--standby has to leave at least one ordinary link"))
   }
 
   links = read_links(options) catch e {

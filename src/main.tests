@@ -127,6 +127,40 @@ test "each link is used again after its own row of replies" {
   })
 }
 
+test "a standby is used while the ordinary link is down, and is never penalized for standing by" {
+  with_tool(() => {
+    play_letters("fiber", "AFAA")
+    play("lte", answers_after(100ms))
+    tool = start("--interval 1s {each("", "--standby lte")} --standby lte fiber lte")
+    wait(3.5s)
+    expect heard(tool) == [
+      "use fiber answering",
+      "withdraw lte standby",
+      "use lte answering",
+      "withdraw fiber silent",
+      "use fiber answering",
+      "withdraw lte standby",
+    ]
+    expect tool.stdout().ends_with(" withdraw lte standby penalty=0\n")
+  })
+}
+
+test "at the start, a standby that answers first is used until an ordinary link answers" {
+  with_tool(() => {
+    play("lte", answers)
+    play("fiber", answers_after(500ms))
+    play("sat", answers_after(1s))
+    tool = start("--standby lte --standby sat lte fiber sat")
+    wait(1m)
+    expect heard(tool) == [
+      "use lte answering",
+      "use fiber answering",
+      "withdraw lte standby",
+      "withdraw sat standby",
+    ]
+  })
+}
+
 test "a probe that's stopped as it starts leaves no gap in a row" {
   with_tool(() => {
     play_letters("fiber", "AFF")
@@ -326,6 +360,29 @@ test "good rows are accepted, and get as far as the probe program" {
       "--fall 3 --rise 5 fiber lte",
       "--fall lte=100 --fall 1 --rise vlan=7=2 --rise 100 fiber lte vlan=7",
       "--fall 2 --fall 3 --rise lte=2 --rise lte=4 fiber lte",
+    )
+    expect_refused("{numbers} {settings}", "didn't start: no such file or folder")
+  })
+}
+
+test "a standby that isn't listed, or leaves no ordinary link, is refused before any probe" {
+  with_tool(() => {
+    expect_refused("{numbers} --standby dsl fiber lte", "--standby names a link that isn't listed")
+    for settings in ["--standby lte --standby fiber fiber lte", "--standby lte lte"] {
+      expect_refused("{numbers} {settings}", "--standby has to leave at least one ordinary link")
+    }
+
+    expect Exec.calls.is_empty()
+  })
+}
+
+test "good standbys are accepted, and get as far as the probe program" {
+  with_tool(() => {
+    Exec.only_scripts = true
+    settings = each(
+      "--standby lte fiber lte",
+      "--standby lte --standby sat --fall 3 --rise lte=5 lte fiber sat",
+      "--standby vlan=7 --standby vlan=7 fiber vlan=7",
     )
     expect_refused("{numbers} {settings}", "didn't start: no such file or folder")
   })
