@@ -215,6 +215,7 @@ data ModelProbe { ends_at: Int, answers: Bool }
 
 data ModelLink {
   rows: Rows,
+  is_standby: Bool,
   probes: List<ModelProbe> = [],  // all that have started, oldest first
   answers: Bool = false,
   is_recovering: Bool = false,
@@ -274,11 +275,26 @@ fn ModelLink.standing(self) -> Standing {
 // What was last compared: how each link stood, and whether it was in use.
 data Seen { standings: List<Standing>, in_use: List<Bool> }
 
-fn expect_allowed(model: [ModelLink], before: Seen, seen: Seen) {
-  Seen { standings, in_use } = seen
+// Whether a link answers, and neither rule 2 nor rule 12 of NOTES.md keeps it out.
+fn is_available(model: [ModelLink], i: Int, has_stayed: Bool) -> Bool {
+  match model[i].standing() {
+    :silent => false
+    :healthy => true
+    :recovering => has_stayed or model.all(other => other.standing() is not :healthy)
+    :suppressed => model.all(other => {
+      not other.answers or (other.is_suppressed and model[i].points() <= other.points())
+    })
+  }
+}
+
+// `used_ordinary` says whether an ordinary link has been put into use since `before`.
+fn expect_allowed(model: [ModelLink], before: Seen, seen: Seen, used_ordinary: Bool) {
+  in_use = seen.in_use
+  var standings = copy seen.standings
   links = [0, 1, 2]
   var due = standings.map(standing => standing is :healthy)
   for i in links {
+    if model[i].is_standby and used_ordinary { continue }
     if standings[i] is :recovering and before.standings[i] is :recovering and before.in_use[i] {
       due[i] = true
     }
@@ -290,6 +306,14 @@ fn expect_allowed(model: [ModelLink], before: Seen, seen: Seen) {
   expect early.size <= 1
   if links.count(i => standings[i] != before.standings[i]) > 1 {
     for i in early { due[i] = true }
+  }
+
+  // While an ordinary link is available, it's as if the standbys were silent.
+  if links.any(i => not model[i].is_standby and is_available(model, i, due[i])) {
+    for i in links.filter(i => model[i].is_standby) {
+      standings[i] = :silent
+      due[i] = false
+    }
   }
 
   if due.has(true) or standings.all(standing => standing is :silent) {
@@ -309,7 +333,12 @@ fn expect_allowed(model: [ModelLink], before: Seen, seen: Seen) {
   }
 }
 
-fn expect_as_modeled(timeline: [Beats], pace: Pace, rows: [Rows] = [Rows {}, Rows {}, Rows {}]) {
+fn expect_as_modeled(
+  timeline: [Beats],
+  pace: Pace,
+  rows: [Rows] = [Rows {}, Rows {}, Rows {}],
+  standbys: [Bool] = [false, false, false],
+) {
   // The quiet end gives the links time to cool.
   beats = timeline + List.filled(40, timeline.last() else Beats { a: :up, b: :up, c: :up })
   scripts = [beats.map(all => all.a), beats.map(all => all.b), beats.map(all => all.c)]
@@ -323,7 +352,7 @@ fn expect_as_modeled(timeline: [Beats], pace: Pace, rows: [Rows] = [Rows {}, Row
   start = Clock.monotonic()
   var heard = List<(Duration, Int, Bool)>()
   simulate(only: [], () => tasks.limit_waits(1s * beats.size - 100ms, () => {
-    run(names, rows.map(each => Link.new(each)), policy, paced, text => {
+    run(names, List.filled_by(3, i => Link.new(rows[i], standbys[i])), policy, paced, text => {
       for line in text.lines() {
         [_, action, name, ..] = line.words().list() else panic("a line has five fields")
         link = names.find_where(each => each == name) else panic("it names one of the links")
@@ -332,7 +361,7 @@ fn expect_as_modeled(timeline: [Beats], pace: Pace, rows: [Rows] = [Rows {}, Row
     })
   }))
 
-  var model = rows.map(each => ModelLink { rows: each })
+  var model = List.filled_by(3, i => ModelLink { rows: rows[i], is_standby: standbys[i] })
   var before = Seen { standings: List.filled(3, Standing.silent), in_use: List.filled(3, false) }
   for now in 0..beats.size * 8 - 1 {
     // Probes begin and end at even ticks, and the routes are compared in between.
@@ -342,7 +371,11 @@ fn expect_as_modeled(timeline: [Beats], pace: Pace, rows: [Rows] = [Rows {}, Row
       })
 
       seen = Seen { standings: model.map(link => link.standing()), in_use }
-      expect_allowed(model, before, seen)
+      used_ordinary = heard.any(((at, link, is_use)) => {
+        is_use and not standbys[link] and tick * (now - 2) < at <= tick * now
+      })
+
+      expect_allowed(model, before, seen, used_ordinary)
       before = seen
     }
 
@@ -398,15 +431,29 @@ test "links with no room to spare are routed as the model says" (
 type Short = Int where 1 <= it <= 4
 data ShortRows { fall: Short, rise: Short }
 
+// Every link falls twice, whatever its rows.
+const two_outages: List<Beats> = List.filled_by(10, i => all_flap[if i % 5 == 0 { 0 } else { 1 }])
+
 test "links with rows of their own are routed as the model says" (
   timeline: Timeline,
   lengths: [ShortRows; 3],
   has_flapped: Bool,
 ) {
-  // Every link falls twice, whatever its rows.
-  outage = List.filled_by(10, i => all_flap[if i % 5 == 0 { 0 } else { 1 }])
   rows = lengths.map(each => Rows { fall: each.fall, rise: each.rise })
-  expect_as_modeled(if has_flapped { outage + timeline } else { timeline }, roomy, rows)
+  expect_as_modeled(if has_flapped { two_outages + timeline } else { timeline }, roomy, rows)
+}
+
+type Standbys = [Bool; 3] where it.has(true) and it.has(false)
+
+test "standbys are routed as the model says" (
+  timeline: Timeline,
+  lengths: [ShortRows; 3],
+  standbys: Standbys,
+  has_flapped: Bool,
+) {
+  rows = lengths.map(each => Rows { fall: each.fall, rise: each.rise })
+  beats = if has_flapped { two_outages + timeline } else { timeline }
+  expect_as_modeled(beats, roomy, rows, standbys)
 }
 
 test "with lost and late replies, a dead link is never used and nothing is announced twice" {
