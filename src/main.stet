@@ -28,7 +28,7 @@ data Options {
   timeout: Period = 2s,    // how long a probe may take
   fall: List<Text>,        // failures in a row that make a link silent, 1 by default
   rise: List<Text>,        // replies in a row before it's used again, 1 by default
-  standby: List<Text>,     // a link to keep out while an ordinary one can be used
+  standby: List<Name>,     // a link to keep out while an ordinary one can be used
 } where reuse < suppress, "--reuse has to be below --suppress"
 
 Options is cli.Cli {

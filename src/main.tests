@@ -368,6 +368,10 @@ test "good rows are accepted, and get as far as the probe program" {
 test "a standby that isn't listed, or leaves no ordinary link, is refused before any probe" {
   with_tool(() => {
     expect_refused("{numbers} --standby dsl fiber lte", "--standby names a link that isn't listed")
+    for name in ["+lte", "-lte", ""] {
+      expect_refused("{numbers} --standby={name} fiber lte", "--standby: has to be one word")
+    }
+
     for settings in ["--standby lte --standby fiber fiber lte", "--standby lte lte"] {
       expect_refused("{numbers} {settings}", "--standby has to leave at least one ordinary link")
     }
