@@ -24,7 +24,8 @@ pub type Link {
   claim if shows_row(@history.probes, :answered, @rows.rise) { @status is :answering }
 
 pub fn Link.new(rows: Rows = Rows {}, is_standby: Bool = false) -> Link {
-  claim result.rows == rows and result.status is :unknown and result.newest_probe == 0
+  claim result.rows == rows and result.is_standby == is_standby
+  claim result.status is :unknown and result.newest_probe == 0
   claim result.penalty.suppressed_until is none and result.penalty.points_at_last_drop == 0.0
 
   Link { rows, is_standby }
@@ -38,7 +39,8 @@ pub fn Link.begin_probe(edit self, probe: Int) {
 }
 
 pub fn Link.record(edit self, verdict: Verdict, policy: Policy, now: MonotonicTime) {
-  claim @rows == old @rows and history.is_after_end(@history.probes, old @history.probes, verdict)
+  claim @rows == old @rows and @is_standby == old @is_standby
+  claim history.is_after_end(@history.probes, old @history.probes, verdict)
 
   // Only a row changes the status, and only a link that has been silent has to rise.
   claim @status == old @status or match @status {

@@ -27,6 +27,7 @@ pub fn Routes.new(link_count: Size) -> Routes {
 pub fn Routes.update(edit self, links: [Link], policy: Policy, now: MonotonicTime) -> List<Change> {
   require @announced.size == links.size
   claim are_right(@announced, old self, links, policy, now)
+  claim if uses_standby(@announced, links) { needs_standby(links, now) }
   claim every i in 0..links.size { @drops[i] == links[i].drops }
 
   // The office is never cut off while a link answers.
@@ -41,11 +42,32 @@ pub fn Routes.update(edit self, links: [Link], policy: Policy, now: MonotonicTim
     }
   }
 
-  // A link that carries traffic and answers loses it only for a drop or a suppression.
+  // A link that carries traffic and answers loses it only for a drop or a suppression, or if it's a
+  // standby, to an ordinary link.
   claim every i in 0..links.size {
     if has_stayed_in_use(i, old self, links[i]) and answers(links[i]) {
-      @announced[i] is :in_use or is_suppressed(links[i], now)
+      @announced[i] is :in_use
+        or is_suppressed(links[i], now)
+        or (links[i].is_standby and uses_ordinary(@announced, links))
     }
+  }
+
+  // The office never pays for a standby while an ordinary link carries its traffic.
+  claim not (uses_standby(@announced, links) and uses_ordinary(@announced, links))
+
+  // Nor is it ever left on a flapping link to save a standby that's steady.
+  claim if links.any(link => answers(link) and not is_suppressed(link, now)) {
+    every i in 0..links.size {
+      @announced[i] is not :in_use or not is_suppressed(links[i], now)
+    }
+  }
+
+  // Standing by is given as the reason exactly when a standby would otherwise be in use.
+  claim every change in result {
+    change.is_standing_by
+      == (change.route is :withdrawn
+        and links[change.link].is_standby
+        and has_earned_use(change.link, old self, links[change.link], now))
   }
 
   // Every change is announced, and nothing else is.
@@ -79,8 +101,7 @@ pub fn Routes.update(edit self, links: [Link], policy: Policy, now: MonotonicTim
 
     invariant every i in 0..link {
       if chosen[i] != @announced[i] {
-        added.has(Change { link: i, route: chosen[i] })
-          or removed.has(Change { link: i, route: chosen[i] })
+        added.any(change => change.link == i) or removed.any(change => change.link == i)
       }
     }
 
@@ -124,6 +145,7 @@ pub fn time_to_next_release(links: [Link], now: MonotonicTime) -> Duration {
 fn Routes.choose(self, links: [Link], policy: Policy, now: MonotonicTime) -> List<Route> {
   require @announced.size == links.size
   claim are_right(result, self, links, policy, now)
+  claim if uses_standby(result, links) { needs_standby(links, now) }
 
   // The office is never cut off while a link answers.
   claim if links.any(link => link.status is :answering | :recovering) {
@@ -200,7 +222,13 @@ fn steadiest_recovering(links: [Link], policy: Policy, now: MonotonicTime) -> In
 fn steadiest_suppressed(links: [Link], current: [Route]) -> Int? {
   claim if result is some(b) {
     0 <= b < links.size and links[b].answers() and every j in 0..links.size {
-      if links[j].answers() { release_time(links[b]) <= release_time(links[j]) }
+      if links[j].answers() {
+        if links[b].is_standby and not links[j].is_standby {
+          release_time(links[b]) < release_time(links[j])
+        } else {
+          release_time(links[b]) <= release_time(links[j])
+        }
+      }
     }
   } else {
     every j in 0..links.size { not links[j].answers() }
@@ -247,6 +275,8 @@ spec fn are_right(
       :silent => routes[i] is :withdrawn
       :answering | :recovering if is_suppressed(links[i], now) =>
         routes[i] is :withdrawn or (routes[i] is :in_use and may_be_brought_back(i, routes, links))
+      :answering | :recovering if links[i].is_standby and uses_ordinary(routes, links) =>
+        routes[i] is :withdrawn
       :answering => routes[i] is :in_use
       :recovering if has_stayed_in_use(i, before, links[i]) => routes[i] is :in_use
       :recovering => routes[i] is :withdrawn
@@ -259,9 +289,31 @@ spec fn has_stayed_in_use(i: Int, before: Routes, link: Link) -> Bool {
   before.announced.get(i) == :in_use and before.drops.get(i) == link.drops
 }
 
+spec fn has_earned_use(i: Int, before: Routes, link: Link, now: MonotonicTime) -> Bool {
+  not is_suppressed(link, now)
+    and (link.status is :answering or (answers(link) and has_stayed_in_use(i, before, link)))
+}
+
+spec fn uses_ordinary(routes: [Route], links: [Link]) -> Bool {
+  any i in 0..links.size { not links[i].is_standby and routes.get(i) == :in_use }
+}
+
+spec fn uses_standby(routes: [Route], links: [Link]) -> Bool {
+  any i in 0..links.size { links[i].is_standby and routes.get(i) == :in_use }
+}
+
+// Each ordinary link that answers is suppressed, or has to rise because a healthy link answers.
+spec fn needs_standby(links: [Link], now: MonotonicTime) -> Bool {
+  every link in links {
+    if not link.is_standby and answers(link) and not is_suppressed(link, now) {
+      link.status is :recovering
+        and any other in links { other.status is :answering and not is_suppressed(other, now) }
+    }
+  }
+}
+
 // A link that's only recovering may be put into use only if no other is in use, and every other
-// that answers is suppressed, or is recovering and has a higher penalty, or the same and is listed
-// later.
+// that answers is suppressed, or is recovering and doesn't go before it.
 spec fn may_be_used_early(
   i: Int,
   routes: [Route],
@@ -293,19 +345,24 @@ spec fn is_first_recovering(
   }
 }
 
+// An ordinary link goes before a standby, then a lower penalty, and then the one listed first.
 spec fn goes_before(a: Int, b: Int, links: [Link], policy: Policy, now: MonotonicTime) -> Bool {
+  if links[a].is_standby != links[b].is_standby { return links[b].is_standby }
   (ours, theirs) = (links[a].penalty.points(policy, now), links[b].penalty.points(policy, now))
   if a < b { ours <= theirs } else { ours < theirs }
 }
 
 // A suppressed link may be used only if every other link that answers is suppressed for at least as
-// long, and isn't in use.
+// long, and isn't in use. A standby has to be steadier than any ordinary link that answers.
 spec fn may_be_brought_back(i: Int, routes: [Route], links: [Link]) -> Bool {
   every other in 0..links.size {
     if other != i and answers(links[other]) {
       routes[other] is :withdrawn
         and links[i].penalty.suppressed_until is some(end)
         and is_suppressed(links[other], end)
+        and (links[other].is_standby
+          or not links[i].is_standby
+          or links[other].penalty.suppressed_until != end)
     }
   }
 }
