@@ -2,8 +2,8 @@
 
 ## Open questions about the spec
 - **Should a standby stay out for an ordinary link that answers, but is suppressed or recovering?**
-  The ticket for `--standby` says that it stays out while any ordinary link answers. But one link has
-  to be in use (rule 1), and the ticket doesn't change rules 2 and 12, which can forbid using the
+  The ticket for `--standby` says that it stays out while any ordinary link answers. But one link
+  has to be in use (rule 1), and the ticket doesn't change rules 2 and 12, which can rule out the
   ordinary one. Here those rules win, in just the three cases of rule 14. So the office pays for the
   standby until the ordinary link has cooled and risen. To save that, rules 2 and 12 have to change,
   and so does SPEC.md's "a suppressed link stays out until it has cooled".
