@@ -63,3 +63,87 @@ README.md or NOTES.md names each of these gaps. Each was seen, and could hurt an
 6. **A restart ends every suppression.** A link that had over an hour left to cool was used at once.
 7. **A pause can cost a good link a drop.** A probe that needs 1.9 s of its 2 s was paused along
    with the command, and the only link was withdrawn and penalized.
+
+## 2027-01-06, a second review, at 712fcf3
+This one looked where the first didn't, mostly at what passes between the command and its probes. It
+found three bugs, each of which takes a particular setup, and each in both `stet build`'s program
+and the release. Reading the routing rules turned up none.
+
+### What was tried
+- What a probe is given: variables, streams, limits and capabilities. Scripts with no `#!`, with
+  CRLF or with a missing interpreter, and one that's rewritten in place.
+- Probes that use the terminal, spin, start 200 children, leave a helper behind or signal their
+  parent, and a link whose every probe is unkillable.
+- Running out of processes, memory and the system's files, by having strace fail the calls. A real
+  limit on processes still wasn't tried.
+- A short pause across a probe's deadline, two signals at once, and children that the command
+  inherits. Output to a slow reader, a socket, a log that's truncated, and a file at its size limit.
+- Five minutes of good, dead, hung and lossy links at a 10 ms interval, which is about as many
+  rounds as 40 hours at the default. Resident memory went from 3,300 to 3,440 KiB.
+
+### Bugs
+Below, `$damp` is `tmp/main --probe ./probe --half-life 15m --suppress 2000 --reuse 750`, and the
+probe is executable.
+
+1. **A reply that comes in time is lost if the probe leaves a helper that can't be killed, and the
+   only link is withdrawn.** A helper under sudo would be one. Here ptrace stands in for that, as in
+   test/unruly.py, and holds the second probe's helper:
+
+       printf '#!/bin/sh\nsleep 60 & echo $! > helper\nsleep 1.2\n' > probe
+       (sleep 5.5; python3 -c "import ctypes, time
+       ctypes.CDLL(None).ptrace(0x4206, $(cat helper), None, None); time.sleep(5)") &
+       timeout 13 $damp fiber
+
+   - The right answer: `use fiber answering`, and no more. Every probe exits with 0 after 1.2 s of
+     its 2 s. No reply that comes in time is lost, and the last link that answers is never withdrawn
+     (NOTES.md, rules 8 and 1).
+   - What it did: `withdraw fiber silent penalty=1000` at 7 s, with nothing on standard error. The
+     office then had no link for 4 s.
+   - With such a helper, a reply after 0.5 s was announced a second late. At `--timeout 1s`, even a
+     reply after 50 ms was lost.
+
+2. **A probe loses the capabilities that the command was given, so a good link is called silent.**
+   A service that isn't root is commonly let ping by an ambient capability, as with systemd's
+   `AmbientCapabilities=CAP_NET_RAW`. This sets up the same from a root shell:
+
+       printf '#!/usr/bin/env python3\nimport socket\nsocket.socket(2, socket.SOCK_RAW, 1)\n' > probe
+       service='setpriv --securebits +noroot --inh-caps +net_raw --ambient-caps +net_raw'
+       $service timeout 2 ./probe fiber; echo $?
+       $service timeout 1 $damp fiber
+
+   - The right answer: `use fiber answering`. With the same rights, the probe exits with 0 when it's
+     run directly, by `sh` or by `timeout`. README.md suggests a ping on a router, and neither it
+     nor NOTES.md says that a probe has fewer rights than the command.
+   - What it did: `withdraw fiber silent penalty=0`. The only hint was the probe's own `Operation
+     not permitted`. As plain root, fiber is used.
+
+3. **A blocked standard error holds up a shutdown for 2 s, once a probe has used the terminal.**
+   This one is small. Let the probe be `read x < /dev/tty`, like a prompt for a password. Run
+   `$damp fiber > announced` on a terminal that Ctrl-S has stopped, and send SIGTERM after 3 s.
+   - The right answer: it exits within about 250 ms (NOTES.md, rule 7 and the rule on messages).
+   - What it did: it exited with 0 after 2.0 s, as it did with a full pipe for standard error. With
+     `sleep 20` as the probe, it exits at once. If standard error isn't blocked, it prints `Exec:
+     the terminal stopped a child …`, with advice that an administrator can't follow: `use group:
+     :inherit`. README.md lists it as tested that the runtime logs nothing about a probe.
+
+### For the owner to decide
+Each of these was seen. They come on top of the first review's seven.
+1. **A lossy link can leave the office on its standby for good.** With the suggested `--fall 3
+   --rise 5`, let fiber lose every fifth probe. It stays in use like that. But after one drop, lte
+   was used for the remaining 190 rounds, though fiber wasn't suppressed and answered four probes in
+   five. This bears on NOTES.md's first open question.
+2. **A slow reader on a pipe is given old routes.** NOTES.md says that it next hears how the routes
+   stand, and not every change, while README.md allows that lines can be out of date. With a link
+   that flapped every 100 ms and a reader that took a line a second, the reader got every change,
+   and after 20 s was 18 s behind. Nothing is left out while the pipe has room.
+3. **Probes that can't be killed pile up without a bound.** README.md says that each is left
+   running, but sizes the limit on processes by the probe. A link with a need of 3 had left 100
+   processes after 100 rounds, again with ptrace standing in for sudo. At the default pace that's
+   720 an hour, against a limit that isn't checked.
+4. **A fault on the router can be blamed on every link.** A probe whose command is missing withdrew
+   them all, as the rule on exit codes says. So did failing `epoll_create1` with ENFILE for 0.6 s,
+   which cost each link a drop though the probe itself only exits with 0. The other calls that were
+   made to fail withdrew nothing.
+5. **What a probe starts is killed even if the probe ends by itself.** README.md says that only of a
+   timeout. A probe that failed and left a job running under `setsid`, as one might to redial a
+   modem, had that job killed without a word.
