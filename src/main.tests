@@ -434,6 +434,64 @@ test "inherited files count against the limit, and the runtime's own aren't coun
   })
 }
 
+// By their numbers in capabilities(7), where 12 is CAP_NET_ADMIN and 13 is CAP_NET_RAW.
+type Capability = Int where 0 <= it <= 63
+
+fn mask(held: [Capability]) -> Text {
+  var bits: u64 = 0
+  for number in held { bits |= u64(1) << number }
+  bits.hex(16)
+}
+
+// The program's name comes first, and needn't be UTF-8.
+fn write_status(ambient: [Capability], others: [Capability]) {
+  var status = concat(["Name:\tCapAmb:\t3000", [0xc3], "\n"])
+  for set in ["Inh", "Prm", "Eff", "Bnd"] { status.extend("Cap{set}:\t{mask(ambient + others)}\n") }
+  status.extend("CapAmb:\t{mask(ambient)}\nNoNewPrivs:\t0\n")
+  scenarios.write_file("/proc/self/status", status)
+}
+
+fn expect_started(tool: HostProcess) {
+  wait(1s)
+  expect heard(tool) == ["use fiber answering"] and tool.stderr() == ""
+}
+
+test "it refuses to start exactly when a network capability is ambient, and names it" (
+  drawn: List<Capability>,
+  others: List<Capability>,
+) {
+  var ambient = copy drawn
+  for number in [12, 13] {
+    if each(false, true) { ambient.push(number) }
+  }
+
+  with_tool(() => {
+    write_status(ambient, others + [12, 13])
+    play("fiber", answers)
+    tool = start("fiber")
+    if ambient.has(12) or ambient.has(13) {
+      expect tool.wait_for_exit(1s) == 2 and tool.stdout() == "" and Exec.calls.is_empty()
+      expect tool.stderr().contains("CAP_NET_ADMIN") == ambient.has(12)
+      expect tool.stderr().contains("CAP_NET_RAW") == ambient.has(13)
+    } else {
+      expect_started(tool)
+    }
+  })
+}
+
+test "it starts if it can't tell whether a capability is ambient" {
+  with_tool(() => {
+    match each("missing", "unreadable", "", "CapEff:\t3000\n", "CapAmb:\n", "CapAmb:\tsome\n") {
+      "missing" => {}
+      "unreadable" => scenarios.write_file("/proc/self/status/inside", "")
+      status => scenarios.write_file("/proc/self/status", status)
+    }
+
+    play("fiber", answers)
+    expect_started(start("fiber"))
+  })
+}
+
 test is_name {
   "eth0.100"   => true
   "fibre-é"    => true
