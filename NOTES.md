@@ -66,6 +66,8 @@
 - A link that falls before it has ever answered is silent like any other, so it has to rise.
 - The number in `--fall` or `--rise` is written in digits alone. A bad one is refused even if a
   later one would replace it.
+- Ambient capabilities are found in /proc/self/status. If that can't be read or doesn't say, the
+  command starts. A probe loses those other than CAP_NET_RAW and CAP_NET_ADMIN with no warning.
 - The limit on processes isn't checked, though rule 9 depends on it.
 - A link's first probe that can't be started ends the command, unless a later one of that link
   already has a result.

@@ -7,6 +7,7 @@ import io
 import net
 import sockets
 import tasks
+import ./capabilities
 import ./link { Link, Rows }
 import ./messages { Backlog, ErrorStream, Messages, StandardError }
 import ./monitor
@@ -129,6 +130,16 @@ fn main() -> u8 {
       cli.invalid("flapdamp", "--timeout has to be less than {max_need} times --interval")
     )
   }
+
+  lost = capabilities.ambient()
+  for capability in lost {
+    io.print_error(
+      "flapdamp: the ambient capability {capability.label} can't be passed on to probes, so "
+        + "remove it, and either run as root or use setcap to give it to the program that needs it"
+    )
+  }
+
+  if not lost.is_empty() { return 2 }
 
   limit = open_files.limit()
   inherited = open_files.count_inherited() catch e {

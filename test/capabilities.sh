@@ -13,8 +13,8 @@ service() {
 # The probe program is Python, so the link is played by the script of its name.
 cp "$(python3 -c 'import sys; print(sys.executable)')" python
 echo 'import socket; socket.socket(socket.AF_INET, socket.SOCK_RAW, socket.IPPROTO_ICMP)' > fiber
-if ! service +net_raw,+net_admin,+chown ./python fiber || ! command -v setcap; then
-  echo "ambient capabilities need root, setpriv and setcap" > "$SKIP_FILE"
+if ! service +net_raw,+net_admin,+chown ./python fiber; then
+  echo "ambient capabilities need root and setpriv" > "$SKIP_FILE"
   exit 0
 fi
 
@@ -43,8 +43,16 @@ used() {
 refused +net_raw CAP_NET_RAW
 refused +net_admin CAP_NET_ADMIN
 
-# As plain root, and then with the capability on the file that needs it.
+# As plain root.
 used env
-setcap cap_net_raw+ep python
-used service -all
+
+# A file's capabilities do nothing under no_new_privs, which `stet test` sets. So to try this case,
+# run the script by hand.
+if grep -q '^NoNewPrivs:.0' /proc/self/status; then
+  setcap cap_net_raw+ep python
+  used service -all
+fi
+
+# Another capability is no reason to refuse.
+echo pass > fiber
 used service +chown
