@@ -1,0 +1,81 @@
+#!/usr/bin/env python3
+# Tests what the built program, $PROGRAM, does about the jobs that a probe leaves running. It runs
+# in an empty folder.
+import ctypes
+import os
+import signal
+import subprocess
+import time
+from contextlib import contextmanager
+from pathlib import Path
+
+# `note` records a job, and `hold` also makes it outlast a kill, as it would under sudo.
+HELPERS = """
+note() { echo $1 >> jobs; }
+hold() { note $1; echo $1 >> to_hold; until [ -e held.$1 ]; do sleep 0.01; done; }
+"""
+
+PTRACE_SEIZE = 0x4206
+libc = ctypes.CDLL(None)
+
+
+# Once a process is traced, its parent can't see it end until the tracer has, and we never look.
+def hold_those_asking():
+    for pid in lines("to_hold"):
+        if not Path(f"held.{pid}").exists():
+            if libc.ptrace(PTRACE_SEIZE, int(pid), None, None) != 0:
+                Path(os.environ["SKIP_FILE"]).write_text("unkillable jobs need ptrace")
+            Path(f"held.{pid}").touch()
+
+
+def lines(name):
+    return Path(name).read_text().splitlines()
+
+
+def wait_for(what, is_true, seconds=10):
+    deadline = time.monotonic() + seconds
+    while not is_true():
+        assert time.monotonic() < deadline, f"still not true: {what}"
+        hold_those_asking()
+        time.sleep(0.01)
+
+
+def is_running(pid):
+    try:
+        return Path(f"/proc/{pid}/stat").read_text().split()[2] != "Z"
+    except OSError:
+        return False
+
+
+def heard():
+    return [line.split(" ", 1)[1] for line in lines("out")]
+
+
+# The probe program is the shell, so the link is played by the script of its name.
+@contextmanager
+def running(script, settings):
+    print(settings, script, flush=True)
+    Path("fiber").write_text(HELPERS + script)
+    for name in ["jobs", "to_hold", "rounds"]:
+        Path(name).write_text("")
+
+    options = f"--probe /bin/sh --half-life 15m --suppress 2000 --reuse 750 {settings} fiber"
+    command = [os.environ["PROGRAM"], *options.split()]
+    damper = subprocess.Popen(
+        command, stdout=open("out", "w"), stderr=subprocess.DEVNULL, start_new_session=True
+    )
+    try:
+        yield damper
+    finally:
+        damper.kill()
+        damper.wait()
+        for pid in filter(is_running, lines("jobs")):
+            libc.kill(int(pid), signal.SIGKILL)
+
+
+# A reply counts at once, though it leaves a helper that can't be killed.
+for delay, timeout in [(1.2, "2s"), (0.5, "2s"), (0.05, "1s")]:
+    with running(f"sleep 60 & hold $!; sleep {delay}; echo >> rounds", f"--timeout {timeout}"):
+        wait_for("the probe exits", lambda: lines("rounds"))
+        wait_for("the link is announced", heard, seconds=0.9)
+        assert heard() == ["use fiber answering penalty=0"], heard()
