@@ -73,6 +73,10 @@ def running(script, settings):
             libc.kill(int(pid), signal.SIGKILL)
 
 
+# A probe that fails can leave a job to redial the modem.
+with running("setsid sh -c 'sleep 1; touch redialed' & sleep 0.1; exit 1", "--interval 1h"):
+    wait_for("the modem is redialed", Path("redialed").exists)
+
 # A reply counts at once, though it leaves a helper that can't be killed.
 for delay, timeout in [(1.2, "2s"), (0.5, "2s"), (0.05, "1s")]:
     with running(f"sleep 60 & hold $!; sleep {delay}; echo >> rounds", f"--timeout {timeout}"):
