@@ -83,3 +83,45 @@ for delay, timeout in [(1.2, "2s"), (0.5, "2s"), (0.05, "1s")]:
         wait_for("the probe exits", lambda: lines("rounds"))
         wait_for("the link is announced", heard, seconds=0.9)
         assert heard() == ["use fiber answering penalty=0"], heard()
+
+# A job of each kind. They all keep standard error open.
+JOBS = """
+sleep 60 & note $!
+setsid sleep 60 & note $!
+(setsid sleep 60 & note $!)
+(trap '' TERM HUP; exec sleep 60) & note $!
+sleep 60 & hold $!
+echo >> rounds
+"""
+
+
+# The signal goes to the whole group, as a terminal's does.
+def shut_down(damper, stop):
+    os.killpg(damper.pid, stop)
+    started = time.monotonic()
+    assert damper.wait(10) == 0
+    return time.monotonic() - started
+
+
+for stop in [signal.SIGTERM, signal.SIGINT, signal.SIGHUP]:
+    # A probe that exits is judged by its code, and its jobs run on and hold nothing up.
+    for code in [0, 1, 137]:
+        script = f"[ $(wc -l < rounds) -lt 3 ] || exit {code}{JOBS}exit {code}"
+        with running(script, "--interval 200ms --timeout 1s") as damper:
+            wait_for("three probes have left jobs", lambda: len(lines("rounds")) >= 3)
+            time.sleep(0.3)
+            assert shut_down(damper, stop) < 0.9
+            time.sleep(0.2)
+            assert all(map(is_running, lines("jobs")))
+            verdict = "use fiber answering" if code == 0 else "withdraw fiber silent"
+            assert heard() == [f"{verdict} penalty=0"], heard()
+
+    # One that's stopped, by its timeout or by the shutdown, leaves nothing. It can't get out of
+    # that by exiting when it's signaled.
+    for timeout in ["1s", "1m"]:
+        script = f"trap 'exit 0' TERM INT HUP{JOBS}wait"
+        with running(script, f"--interval 1h --timeout {timeout}") as damper:
+            wait_for("the probe has started its jobs", lambda: lines("rounds"))
+            if timeout == "1m":
+                shut_down(damper, stop)
+            wait_for("the jobs are gone", lambda: not any(map(is_running, lines("jobs"))))

@@ -10,6 +10,13 @@ from pathlib import Path
 
 PROBES = [
     "read x < /dev/tty",
+    "stty -echo < /dev/tty",
+    "echo Password: > /dev/tty",
+    "cat < /dev/tty & wait",
+    "kill -TTIN $$",
+    "kill -TTOU $$",
+    "kill -TSTP $$",
+    "kill -STOP $$",
 ]
 
 
