@@ -29,7 +29,8 @@
 7. A standard output or standard error that nobody reads holds up neither the probes nor a
    shutdown, and a blocked standard error holds up no announcement.
 8. A probe that has started is stopped only by its own timeout or a shutdown, so no reply that comes
-   in time is lost.
+   in time is lost. One that exits with 0 within its timeout is a reply, whatever it leaves behind,
+   and a result counts as soon as the probe program exits.
 9. Once the command has accepted its settings, no number of hung probes keeps another link from
    being probed. So it refuses to start unless the free files hold every link's need.
 10. A probe that can't be started counts neither for nor against its link, and is logged. Rows pass
@@ -48,6 +49,9 @@
     - suppressed, while a steadier suppressed link answers.
 15. A standby is probed, penalized and suppressed like any link. Standing by is never a drop, and
     adds nothing to a penalty.
+16. A probe that's stopped leaves nothing running that can be killed.
+17. What a probe leaves running when it exits by itself, with any code, is left alone, even at a
+    shutdown. It holds up neither later probes nor a shutdown.
 
 ## Other rules
 - The probe program has to be on a disk that doesn't hang, or rule 6 fails. If a probe is stopped
@@ -80,6 +84,8 @@
 - No probe times out within a tenth of its timeout after a pause, so that replies can be read first.
   So a silent link can be withdrawn that much later, besides the pause itself. Penalties go on
   decaying during a pause, and the rounds of probes that it missed aren't made up.
+- A probe that dies of a signal, whoever sent it, hasn't exited by itself, so all that it started is
+  killed. If some of that can't be, its failure counts up to a second late.
 - A probe's standard output is discarded, and its standard error is passed on through a pipe.
 - Announcements that a blocked standard output hasn't taken are dropped at a shutdown. A pipe gets
   whole lines only, up to 4 KiB each. If a terminal has taken part of a line, the rest gets 2 s, and

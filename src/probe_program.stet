@@ -59,8 +59,9 @@ pub ProbeProgram is Prober {
       error: :conn(@errors),
       // That's the end of a pipe that it can only write to, so it isn't given any input.
       input_permit: exec.any_input(),
-      // Whatever a script started is killed along with it.
-      group: :tree(0s),
+      // If it's killed, so is all that it started. If it exits, that's left alone and isn't waited
+      // for. It also gets a session of its own, so there's no terminal that could stop it.
+      group: :tree_until_exit,
     }
 
     child = match exec.start("{@program.setting()} {exec.any_argument(name)}", options) {
@@ -70,7 +71,7 @@ pub ProbeProgram is Prober {
       :failed(cause) => return :not_made("{@program.text()} didn't start: {cause}")
     }
 
-    // A wait that reaps the child has the runtime log whatever it left behind, which doesn't go
+    // A wait that reaps the child has the runtime log what was killed with it, which doesn't go
     // through our backlog. Dropping the child reaps it without a word.
     Exec.defer_reaping(child, true)
 

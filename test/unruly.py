@@ -1,27 +1,31 @@
 #!/usr/bin/env python3
 # Tests that whatever a probe does, the built program, $PROGRAM, judges it by how it ends, keeps
-# probing another link at its pace, stops cleanly, and leaves nothing running. Standard error is a
-# full pipe throughout. It runs in an empty folder.
+# probing another link at its pace, stops cleanly, and leaves nothing running of a probe that was
+# killed. Standard error is a full pipe throughout. It runs in an empty folder.
 import ctypes
 import os
+import signal
 import subprocess
 import time
 from pathlib import Path
 
-# What a probe does, and what should be announced. `note` records a process that has to be killed,
-# and `hold` makes one outlast a kill, as it would under sudo or on a dead mount.
-PROBES = [
+# What a probe does, and what should be announced. `note` records a process, and `hold` makes one
+# outlast a kill, as it would under sudo or on a dead mount.
+LEAVE_A_JOB = [
     ("use", "sleep 60 & note $!"),
     ("use", "setsid sleep 60 & note $!"),
-    ("use", "head -c 2000000 /dev/zero >&2"),
     ("withdraw", "sleep 60 & note $!; exit 1"),
+    ("use", "sleep 60 & hold $!"),
+]
+
+LEAVE_NOTHING = [
+    ("use", "head -c 2000000 /dev/zero >&2"),
     ("withdraw", "sleep 60 & note $!; kill -KILL $$"),
     ("withdraw", "note $$; exec sleep 60"),
     ("withdraw", "note $$; kill -STOP $$"),
     ("withdraw", "trap '' TERM; setsid sleep 60 & note $!; wait"),
     ("withdraw", "hold $$; exec sleep 60"),
     ("withdraw", "setsid sleep 60 & hold $!; wait"),
-    ("use", "sleep 60 & hold $!"),
 ]
 
 HELPERS = """
@@ -106,11 +110,17 @@ def check(action, script):
         damper.kill()
 
     assert heard() == sorted([[action, "unruly"], ["use", "good"]]), heard()
+    if (action, script) in LEAVE_A_JOB:
+        # The last probes may have been stopped by the shutdown, but the first had exited.
+        assert is_running(lines("pids")[0])
+        for pid in filter(is_running, lines("pids")):
+            libc.kill(int(pid), signal.SIGKILL)
+
     wait_for("the probes are gone", lambda: not any(map(is_running, lines("pids"))))
 
 
-for action, script in PROBES:
+for action, script in LEAVE_A_JOB + LEAVE_NOTHING:
     if "hold" in script and not can_trace():
         Path(os.environ["SKIP_FILE"]).write_text("unkillable probes need ptrace")
-        break
+        continue
     check(action, script)
