@@ -116,8 +116,18 @@ for stop in [signal.SIGTERM, signal.SIGINT, signal.SIGHUP]:
             verdict = "use fiber answering" if code == 0 else "withdraw fiber silent"
             assert heard() == [f"{verdict} penalty=0"], heard()
 
-    # One that's stopped, by its timeout or by the shutdown, leaves nothing. It can't get out of
-    # that by exiting when it's signaled.
+    # A job also survives writing to standard error once the command has gone.
+    for start in ["", "setsid"]:
+        job = "while [ -e waiting ]; do sleep 0.01; done; seq 1000 >&2 && echo >> rounds"
+        Path("waiting").touch()
+        with running(f"{start} sh -c '{job}' & note $!", "--interval 1h") as damper:
+            wait_for("the link is announced", heard)
+            shut_down(damper, stop)
+            Path("waiting").unlink()
+            wait_for("the job finishes", lambda: lines("rounds"))
+
+    # A probe that's stopped, by its timeout or by the shutdown, leaves nothing. It can't get out
+    # of that by exiting when it's signaled.
     for timeout in ["1s", "1m"]:
         script = f"trap 'exit 0' TERM INT HUP{JOBS}wait"
         with running(script, f"--interval 1h --timeout {timeout}") as damper:
