@@ -4,7 +4,6 @@
 import cli
 import exec
 import io
-import net
 import sockets
 import tasks
 import ./capabilities
@@ -13,7 +12,7 @@ import ./messages { Backlog, ErrorStream, Messages, StandardError }
 import ./monitor
 import ./open_files
 import ./penalty { Period, Points, Policy }
-import ./probe_program { ProbeProgram }
+import ./probe_program { Pipe, ProbeProgram }
 import ./probing { CannotProbe, Prober, Timing }
 import ./row_option
 
@@ -80,7 +79,7 @@ fn read_links(options: Options) -> List<Link> {
   })
 }
 
-fn watch(options: Options, links: [Link], timing: Timing, probe_errors: net.ConnId) -> u8 {
+fn watch(options: Options, links: [Link], timing: Timing, probe_errors: Pipe) -> u8 {
   // These would block every probe, and a shutdown, while their reader is behind.
   claim never uses Log
   claim never uses Stdout except [io.write_stdout]
@@ -158,8 +157,9 @@ fn main() -> u8 {
 
   timing = Timing { interval, timeout, room }
 
-  :ok(from_probes, probe_errors) =
+  :ok(read_end, write_end) =
     Exec.pipe() else return io.report(2, "flapdamp: can't make a pipe for the probes")
+  probe_errors = Pipe { read_end: read_end.id(), write_end: write_end.id() }
 
   // A signal is the normal way to stop, so it exits with 0. The routes stay as they were announced.
   with Messages = Backlog.new(), ErrorStream = StandardError.open() {
@@ -168,8 +168,8 @@ fn main() -> u8 {
         [:int, :term, :hup],
         shutdown_grace,
         () => tasks.cancel_when(
-          () => watch(options, links, timing, probe_errors.id()),
-          () => messages.collect(from_probes),
+          () => watch(options, links, timing, probe_errors),
+          () => messages.collect(read_end),
         ),
       )
     })

@@ -43,9 +43,11 @@ spec fn fits(limit: Int, inherited: Size, link_count: Size, probes_per_link: Int
   left >= 16 and left >= 14 + inherited
 }
 
+pub data Pipe { read_end: net.ConnId, write_end: net.ConnId }
+
 // The probes' standard error goes to `errors`. If they shared this program's, and that was blocked,
 // a probe that printed anything would hang, and a link that answers would be withdrawn.
-pub data ProbeProgram { program: cli.Setting, errors: net.ConnId }
+pub data ProbeProgram { program: cli.Setting, errors: Pipe }
 
 pub ProbeProgram is Prober {
   fn probe(self, name: Str) -> Prober.probe {
@@ -56,8 +58,10 @@ pub ProbeProgram is Prober {
 
     options = exec.Start {
       // Standard output is only for announcements, so the program's is discarded.
-      error: :conn(@errors),
-      // That's the end of a pipe that it can only write to, so it isn't given any input.
+      error: :conn(@errors.write_end),
+      // Its jobs inherit this end too, so that SIGPIPE doesn't kill them after a shutdown.
+      extra_fds: [@errors.read_end],
+      // That pipe isn't its standard input, and holds only what the probes themselves wrote.
       input_permit: exec.any_input(),
       // If it's killed, so is all that it started. If it exits, that's left alone and isn't waited
       // for. It also gets a session of its own, so there's no terminal that could stop it.
