@@ -417,6 +417,35 @@ test "a need of up to 64 is accepted, and gets as far as the probe program" {
   })
 }
 
+// Lists that many links, as aa, ab and so on.
+fn many_links(count: Size) -> Text {
+  letters = "abcdefghijklmnopqrstuvwxyz".char_list()
+  List.filled_by(count, i => "{letters[i / 26]}{letters[i % 26]}").join(" ")
+}
+
+test "more than 250 links are refused before any probe, standbys included" {
+  with_tool(() => {
+    Exec.only_scripts = true
+    settings = each(
+      many_links(251),
+      "--standby lte {many_links(250)} lte",
+      "--interval 1h {many_links(251)}",
+      "--interval 100ms --timeout 6s {many_links(251)}",  // These have too few files as well.
+    )
+    expect_refused("{numbers} {settings}", "at most 250 links")
+    expect Exec.calls.is_empty()
+  })
+}
+
+test "250 links are accepted, and get as far as the probe program" {
+  with_tool(() => {
+    Exec.only_scripts = true
+    settings =
+      each(many_links(250), "--standby lte --standby lte --fall lte=3 {many_links(249)} lte")
+    expect_refused("{numbers} {settings}", "didn't start: no such file or folder")
+  })
+}
+
 test "inherited files count against the limit, and the runtime's own aren't counted twice" {
   with_tool(() => {
     for number in 0..40 {
