@@ -55,6 +55,9 @@ fn is_name(text: Str) -> Bool {
     and text.char_list().all(c => not c.is_space() and not c.is_unsafe_to_print())
 }
 
+// With thousands, the probes overload the machine and announcements come minutes late.
+const max_links = 250
+
 // However many files there are, each probe also takes processes and memory.
 const max_need = 64
 
@@ -106,6 +109,12 @@ fn watch(options: Options, links: [Link], timing: Timing, probe_errors: Pipe) ->
 
 fn main() -> u8 {
   options = cli.read<Options>("flapdamp") catch e { return cli.report(e) }
+  if options.links.size > max_links {
+    return cli.report(
+      cli.invalid("flapdamp", "there can be at most {max_links} links, standbys included")
+    )
+  }
+
   if Set.of(options.links).size < options.links.size {
     return cli.report(cli.invalid("flapdamp", "a link is listed twice"))
   }
