@@ -1,14 +1,10 @@
 # Notes
 
 ## Open questions about the spec
-- **Should a standby stay out for an ordinary link that answers, but is suppressed or recovering?**
-  The ticket for `--standby` says that it stays out while any ordinary link answers. But one link
-  has to be in use (rule 1), and the ticket doesn't change rules 2 and 12, which can rule out the
-  ordinary one. Here those rules win, in just the three cases of rule 14. So the office pays for the
-  standby until the ordinary link has cooled and risen. To save that, rules 2 and 12 have to change,
-  and so does SPEC.md's "a suppressed link stays out until it has cooled".
-- **In the first two of those cases, is one standby used, or every one that could be?** Here they're
-  chosen as if no ordinary link answered, so several can be in use.
+- **May the command leave a program of its own running, to drain a job's standard error after a
+  shutdown?** Here it doesn't, since it may only run the probe. So rule 17 has a gap: a job that
+  hasn't redirected its standard error blocks once it has filled the pipe, or gets SIGPIPE if it has
+  closed file 3.
 
 ## Rules that must always hold
 1. While any link answers, the office has one in use. The last link that answers is never
@@ -47,6 +43,9 @@
     - suppressed, while a link that isn't suppressed answers
     - recovering and not in use, while a link that's neither recovering nor suppressed answers
     - suppressed, while a steadier suppressed link answers.
+
+    So a standby is used until an ordinary link has cooled and risen. In the first two cases, the
+    standbys are chosen as if no ordinary link answered, so several can be in use.
 15. A standby is probed, penalized and suppressed like any link. Standing by is never a drop, and
     adds nothing to a penalty.
 16. A probe that's stopped leaves nothing running that can be killed.
