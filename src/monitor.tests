@@ -275,7 +275,7 @@ fn ModelLink.standing(self) -> Standing {
 // What was last compared: how each link stood, and whether it was in use.
 data Seen { standings: List<Standing>, in_use: List<Bool> }
 
-// Whether a link answers, and neither rule 2 nor rule 12 of NOTES.md keeps it out.
+// Whether a link answers, and neither rule 4 nor rule 5 of NOTES.md keeps it out.
 fn is_available(model: [ModelLink], i: Int, has_stayed: Bool) -> Bool {
   match model[i].standing() {
     :silent => false
