@@ -2,6 +2,8 @@
 # Tests the built program, $PROGRAM, with the longest rows and the highest need. It runs in an empty
 # folder.
 set -eu
+. "$(dirname "$0")/helpers.sh"
+wait_seconds=50
 
 # lte answers 20 probes, loses 60, answers 20, loses 180, and then answers the rest. Some that it
 # loses hang, and leave gaps for 63 probes. The margins allow for probes that count themselves out
@@ -21,21 +23,15 @@ chmod +x probe
 "$PROGRAM" --probe ./probe --half-life 1h --suppress 1500 --reuse 750 \
   --interval 40ms --timeout 2520ms --fall 100 --rise lte=100 fiber lte > out &
 damper=$!
-trap 'kill $damper 2> /dev/null || true' EXIT
 
-# hear LINES PROBES: waits for that many announcements, which have to take at least that many probes.
-hear() {
-  for _ in $(seq 1000); do
-    if [ "$(wc -l < out)" -ge "$1" ]; then break; fi
-    sleep 0.05
-  done
-  if [ "$(wc -l < probes)" -lt "$2" ]; then echo "too soon:"; cat out; exit 1; fi
+# announced_after LINES PROBES: that many announcements come, and take at least that many probes.
+announced_after() {
+  wait_for has_lines out "$1"
+  if ! has_lines probes "$2"; then echo "too soon:"; cat out; exit 1; fi
 }
 
-hear 3 195
-hear 4 375
-kill -TERM $damper
-wait $damper
-trap - EXIT
+announced_after 3 195
+announced_after 4 375
+stop
 printf '%s\n' 'use lte answering' 'withdraw lte silent' 'use lte answering' > expected
 grep ' lte ' out | cut -d ' ' -f 2-4 | diff expected -

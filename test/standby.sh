@@ -2,6 +2,7 @@
 # Tests the built program, $PROGRAM, with one ordinary link and fifty standbys. It runs in an empty
 # folder.
 set -eu
+. "$(dirname "$0")/helpers.sh"
 
 printf '#!/bin/sh\ntest ! -e "$1.down"\n' > probe
 chmod +x probe
@@ -12,27 +13,13 @@ touch fiber.down
 "$PROGRAM" --probe ./probe --half-life 1h --suppress 1500 --reuse 750 --interval 2s --timeout 5s \
   $(printf -- '--standby %s ' $standbys) fiber $standbys > out &
 damper=$!
-trap 'kill $damper 2> /dev/null || true' EXIT
 
-# hear LINES: waits up to twenty seconds for that many announcements.
-hear() {
-  for _ in $(seq 400); do
-    if [ "$(wc -l < out)" -ge "$1" ]; then return; fi
-    sleep 0.05
-  done
-  echo "fewer than $1 lines:"
-  cat out
-  exit 1
-}
-
-hear 51
+wait_for has_lines out 51
 rm fiber.down
-hear 102
+wait_for has_lines out 102
 touch fiber.down
-hear 153
-kill -TERM $damper
-wait $damper
-trap - EXIT
+wait_for has_lines out 153
+stop
 
 # The first results come in any order.
 {

@@ -2,23 +2,12 @@
 # Tests that the built program, $PROGRAM, keeps working whatever becomes of its standard error.
 # It runs in an empty folder.
 set -eu
-
-# wait_for TEST...: waits up to twenty seconds for the test to pass.
-wait_for() {
-  for _ in $(seq 400); do
-    if "$@"; then return; fi
-    sleep 0.05
-  done
-  echo "still not true: $*"
-  cat out
-  exit 1
-}
+. "$(dirname "$0")/helpers.sh"
 
 # The probe program is the shell, so each link is played by the script of its name. A probe that was
 # a script would fail if it were taken away just after it had started.
 mkdir bin
 ln -s /bin/sh bin/sh
-play() { echo "$2" > new; mv new "$1"; }
 
 start() {
   # The probes of lte print more than a pipe holds, and have to get through that to answer.
@@ -42,13 +31,10 @@ check() {
   wait_for grep -q 'withdraw fiber' out
 
   signaled=$(date +%s%N)
-  kill -TERM $damper
-  wait $damper
+  stop
   [ $(($(date +%s%N) - signaled)) -lt 2000000000 ]
   [ "$(wc -l < out)" -eq 3 ]
 }
-
-trap 'kill $damper 2> /dev/null || true' EXIT
 
 # A file keeps what was written before and after.
 { echo before >&2; start; check; echo after >&2; } 2> err
@@ -82,4 +68,3 @@ start 2> pipe
 wait_for grep -q 'use fiber' out
 exec 3<&-
 check
-trap - EXIT

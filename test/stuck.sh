@@ -2,16 +2,8 @@
 # Tests that the built program, $PROGRAM, keeps working and stops cleanly while things are stuck.
 # It runs in an empty folder.
 set -eu
-
-# wait_for TEST...: waits up to thirty seconds for the test to pass.
-wait_for() {
-  for _ in $(seq 600); do
-    if "$@"; then return; fi
-    sleep 0.05
-  done
-  echo "still not true: $*"
-  exit 1
-}
+. "$(dirname "$0")/helpers.sh"
+wait_seconds=30
 
 cat > probe <<'END'
 #!/bin/sh
@@ -24,21 +16,6 @@ start() {
   "$PROGRAM" --probe ./probe --half-life 1m --suppress 1500 --reuse 750 "$@" &
   damper=$!
 }
-
-# A shutdown that's held up ends by the signal after five seconds, and then `wait` fails.
-stop() {
-  kill -TERM $damper
-  wait $damper
-}
-
-was_probed() { [ -e "$1.pids" ] && [ "$(wc -l < "$1.pids")" -ge "$2" ]; }
-none_running() {
-  for pid in $(cat ./*.pids); do
-    if kill -0 "$pid" 2> /dev/null; then return 1; fi
-  done
-}
-
-trap 'kill $damper 2> /dev/null || true' EXIT
 
 # A hundred hung probes don't hold up the link that's listed last, and none outlives the program.
 start --interval 1h --timeout 1h $(seq -f hung%g 100) good > out
@@ -68,4 +45,3 @@ stop
 exec 4< pipe 3<&-
 tr -d '\0' <&4 > out
 [ "$(tail -c 11 out)" = ' penalty=0' ]
-trap - EXIT
