@@ -8,6 +8,8 @@ import subprocess
 import time
 from pathlib import Path
 
+from helpers import wait_for
+
 _, most_files = resource.getrlimit(resource.RLIMIT_NOFILE)
 resource.setrlimit(resource.RLIMIT_NOFILE, (most_files, most_files))
 
@@ -22,17 +24,16 @@ def is_refused(ordinary):
     return "can't probe" not in run.stderr
 
 
+def routes():
+    heard = [line.split() for line in Path("out").read_text().split("\n")[:-1]]
+    return {link: action for _, action, link, *_ in heard}
+
+
 def wait_for_routes(in_use, withdrawn):
     expected = dict.fromkeys(in_use, "use") | dict.fromkeys(withdrawn, "withdraw")
 
     # That's an interval and a timeout, and 3 s for a busy machine.
-    deadline = time.monotonic() + 10
-    while True:
-        heard = [line.split() for line in Path("out").read_text().split("\n")[:-1]]
-        if {link: action for _, action, link, *_ in heard} == expected:
-            return
-        assert time.monotonic() < deadline, f"late with {len(expected)} links"
-        time.sleep(0.05)
+    wait_for(f"{len(expected)} links have their routes", lambda: routes() == expected, seconds=10)
 
 
 most = bisect.bisect_left(range(5000), True, lo=1, key=is_refused) - 1

@@ -5,8 +5,9 @@ import fcntl
 import os
 import subprocess
 import termios
-import time
 from pathlib import Path
+
+from helpers import wait_for
 
 PROBES = [
     "read x < /dev/tty",
@@ -37,10 +38,8 @@ def check(script, is_stopped):
         preexec_fn=lambda: fcntl.ioctl(terminal, termios.TIOCSCTTY, 0),
     )
     try:
-        deadline = time.monotonic() + 10
-        while not Path("out").read_text().endswith(" withdraw fiber silent penalty=0\n"):
-            assert time.monotonic() < deadline, "the link wasn't withdrawn"
-            time.sleep(0.01)
+        withdrawal = " withdraw fiber silent penalty=0\n"
+        wait_for("the link is withdrawn", lambda: Path("out").read_text().endswith(withdrawal))
 
         # The last messages get 250 ms, and the rest allows for a busy machine.
         damper.terminate()
