@@ -13,10 +13,76 @@ fn with_tool(scene: fn()) { scenarios.run(main, autostart: false, scene) }
 fn play(link: Str, script: Script) { Exec.register("check", script, [link]) }
 fn start(links: Str) -> HostProcess { start_command("--probe check {numbers} {links}") }
 
+fn answers_after(delay: Duration) -> Script { Script { steps: [:sleep(delay)] } }
+
+// Gives a link's next probes a script each.
+fn play_in_turn(link: Str, scripts: [Script]) {
+  for script in scripts { Exec.register_once("check", script, [link]) }
+}
+
+// Has a link answer a probe for each A, and fail one for each F.
+fn play_letters(link: Str, letters: Str) {
+  play_in_turn(link, letters.bytes.map(letter => if letter == 'A' { answers } else { refuses }))
+}
+
+// Lists that many links, as aa, ab and so on.
+fn many_links(count: Size) -> Text {
+  letters = "abcdefghijklmnopqrstuvwxyz".char_list()
+  List.filled_by(count, i => "{letters[i / 26]}{letters[i % 26]}").join(" ")
+}
+
+// By their numbers in capabilities(7), where 12 is CAP_NET_ADMIN and 13 is CAP_NET_RAW.
+type Capability = Int where 0 <= it <= 63
+
+fn mask(held: [Capability]) -> Text {
+  var bits: u64 = 0
+  for number in held { bits |= u64(1) << number }
+  bits.hex(16)
+}
+
+// The program's name comes first, and needn't be UTF-8.
+fn write_status(ambient: [Capability], others: [Capability]) {
+  var status = concat(["Name:\tCapAmb:\t3000", [0xc3], "\n"])
+  for set in ["Inh", "Prm", "Eff", "Bnd"] { status.extend("Cap{set}:\t{mask(ambient + others)}\n") }
+  status.extend("CapAmb:\t{mask(ambient)}\nNoNewPrivs:\t0\n")
+  scenarios.write_file("/proc/self/status", status)
+}
+
 // The announcements so far, without their timestamps and penalties.
 fn heard(tool: HostProcess) -> List<Text> {
   tool.stdout().lines().map(line => line.words().list()[1..4].join(" "))
 }
+
+fn expect_started(tool: HostProcess) {
+  wait(1s)
+  expect heard(tool) == ["use fiber answering"] and tool.stderr() == ""
+}
+
+fn expect_refused(arguments: Str, message: Str) {
+  result = run_command("--probe check {arguments}")
+  expect result.exit_code == 2 and result.stdout == "" and result.stderr.contains(message)
+}
+
+// The settings get as far as the probe program, which is missing.
+fn expect_accepted(settings: Str) {
+  Exec.only_scripts = true
+  result = run_command("--probe check {numbers} {settings}")
+  expect result.exit_code == 2 and result.stdout == ""
+  expect result.stderr.contains("didn't start: no such file or folder")
+}
+
+// A timeout of up to 64 intervals, and how much of it each probe takes, where none is a hang.
+type Intervals = Int where 0 <= it <= 63
+type Percent = Int where 0 <= it <= 95
+type Replies = List<Percent?> where 1 <= it.size <= 6
+
+type Millis = Int where 0 <= it <= 3000
+data Pause { after: Millis, length: Millis }
+type Pauses = List<Pause> where it.size <= 6
+
+type LinkCount = Int where 1 <= it <= 12
+
+// Which links are used.
 
 test "a flapping link is sidelined, stands in during an outage, and returns" {
   with_tool(() => {
@@ -75,29 +141,6 @@ test "each of the administrator's numbers has its own effect" {
     expect tool.stdout().ends_with(" use lte answering penalty=150\n")
     expect Exec.calls.size == 2 * 12
   })
-}
-
-fn answers_after(delay: Duration) -> Script { Script { steps: [:sleep(delay)] } }
-
-// Gives a link's next probes a script each.
-fn play_in_turn(link: Str, scripts: [Script]) {
-  for script in scripts { Exec.register_once("check", script, [link]) }
-}
-
-test "the only link stays in use if every third probe hangs and the others are slow" {
-  // A real reply takes a little over its 2s.
-  slow = answers_after(each(2s, 2.05s, 2.15s))
-  with_tool(() => {
-    play_in_turn("fiber", List.filled_by(450, i => if i % 3 == 2 { hangs } else { slow }))
-    tool = start("--interval {each("100ms", "400ms")} --timeout 5s fiber")
-    wait(40s)
-    expect heard(tool) == ["use fiber answering"]
-  })
-}
-
-// Has a link answer a probe for each A, and fail one for each F.
-fn play_letters(link: Str, letters: Str) {
-  play_in_turn(link, letters.bytes.map(letter => if letter == 'A' { answers } else { refuses }))
 }
 
 test "each link is withdrawn after its own row of failures" {
@@ -161,6 +204,29 @@ test "at the start, a standby that answers first is used until an ordinary link 
   })
 }
 
+// Probes that are slow, hung or stopped.
+
+test "the only link stays in use if every third probe hangs and the others are slow" {
+  // A real reply takes a little over its 2s.
+  slow = answers_after(each(2s, 2.05s, 2.15s))
+  with_tool(() => {
+    play_in_turn("fiber", List.filled_by(450, i => if i % 3 == 2 { hangs } else { slow }))
+    tool = start("--interval {each("100ms", "400ms")} --timeout 5s fiber")
+    wait(40s)
+    expect heard(tool) == ["use fiber answering"]
+  })
+}
+
+test "a first probe that's stopped as it starts doesn't stop the program" {
+  with_tool(() => {
+    play("fiber", answers)
+    Exec.spawn.answer_next(:canceled)
+    tool = start("fiber")
+    wait(6s)
+    expect heard(tool) == ["use fiber answering"] and tool.stderr() == ""
+  })
+}
+
 test "a probe that's stopped as it starts leaves no gap in a row" {
   with_tool(() => {
     play_letters("fiber", "AFF")
@@ -171,11 +237,6 @@ test "a probe that's stopped as it starts leaves no gap in a row" {
     expect heard(tool) == ["use fiber answering", "withdraw fiber silent"]
   })
 }
-
-// A timeout of up to 64 intervals, and how much of it each probe takes, where none is a hang.
-type Intervals = Int where 0 <= it <= 63
-type Percent = Int where 0 <= it <= 95
-type Replies = List<Percent?> where 1 <= it.size <= 6
 
 test "at any pace, a probe is killed when its timeout is over, and never sooner" (
   intervals: Intervals,
@@ -198,10 +259,6 @@ test "at any pace, a probe is killed when its timeout is over, and never sooner"
     }
   })
 }
-
-type Millis = Int where 0 <= it <= 3000
-data Pause { after: Millis, length: Millis }
-type Pauses = List<Pause> where it.size <= 6
 
 // These pauses freeze the probes too, so no probe gets any of that time.
 test "pauses are never blamed on a link that answers, and don't excuse one that hangs" (
@@ -228,6 +285,21 @@ test "pauses are never blamed on a link that answers, and don't excuse one that 
   })
 }
 
+test "a signal stops it promptly while probes hang, and withdraws nothing" {
+  with_tool(() => {
+    play("fiber", answers)
+    tool = start("--timeout 5m fiber")
+    wait(1s)
+    play("fiber", hangs)
+    wait(1m)
+    tool.signal(each(:term, :int, :hup))
+    expect tool.wait_for_exit(500ms) == 0
+    expect heard(tool) == ["use fiber answering"] and tool.stderr() == ""
+  })
+}
+
+// Standard output and standard error.
+
 test "an announcement has the time, and the probe's own output is left out" {
   with_tool(() => {
     play("fiber", Script { steps: [:stdout("64 bytes from somewhere\n")] })
@@ -239,8 +311,6 @@ test "an announcement has the time, and the probe's own output is left out" {
     expect Exec.calls == [["check", "fiber"]]
   })
 }
-
-type LinkCount = Int where 1 <= it <= 12
 
 // A pipe takes all of a short write or none of it, so this is what keeps a line from being cut.
 test "however many links change together, each write is one whole line" (count: LinkCount) {
@@ -264,19 +334,6 @@ test "a probe's standard error is passed on" {
   })
 }
 
-test "a signal stops it promptly while probes hang, and withdraws nothing" {
-  with_tool(() => {
-    play("fiber", answers)
-    tool = start("--timeout 5m fiber")
-    wait(1s)
-    play("fiber", hangs)
-    wait(1m)
-    tool.signal(each(:term, :int, :hup))
-    expect tool.wait_for_exit(500ms) == 0
-    expect heard(tool) == ["use fiber answering"] and tool.stderr() == ""
-  })
-}
-
 test "it stops if nobody can hear its announcements" {
   with_tool(() => {
     play("fiber", answers)
@@ -287,6 +344,25 @@ test "it stops if nobody can hear its announcements" {
     expect tool.wait_for_exit(10s) == 1
     expect tool.stderr().contains("an announcement was lost")
   })
+}
+
+// Starting, and refusing to.
+
+test "good rows and standbys, a need of up to 64 and up to 250 links are accepted" {
+  settings = each(
+    "--fall 3 --rise 5 fiber lte",
+    "--fall lte=100 --fall 1 --rise vlan=7=2 --rise 100 fiber lte vlan=7",
+    "--fall 2 --fall 3 --rise lte=2 --rise lte=4 fiber lte",
+    "--standby lte fiber lte",
+    "--standby lte --standby sat --fall 3 --rise lte=5 lte fiber sat",
+    "--standby vlan=7 --standby vlan=7 fiber vlan=7",
+    "--interval 100ms --timeout 6399ms fiber",
+    "--interval 32ms fiber",
+    "--interval 100ms --timeout 5s fiber lte",
+    many_links(250),
+    "--standby lte --standby lte --fall lte=3 {many_links(249)} lte",
+  )
+  with_tool(() => expect_accepted(settings))
 }
 
 test "a probe program that can't be run stops it, and withdraws nothing" {
@@ -303,21 +379,6 @@ test "a probe program that can't be run stops it, and withdraws nothing" {
       stderr: "flapdamp: can't probe fiber: \"check\" isn't a program\n",
     }
   })
-}
-
-test "a first probe that's stopped as it starts doesn't stop the program" {
-  with_tool(() => {
-    play("fiber", answers)
-    Exec.spawn.answer_next(:canceled)
-    tool = start("fiber")
-    wait(6s)
-    expect heard(tool) == ["use fiber answering"] and tool.stderr() == ""
-  })
-}
-
-fn expect_refused(arguments: Str, message: Str) {
-  result = run_command("--probe check {arguments}")
-  expect result.exit_code == 2 and result.stdout == "" and result.stderr.contains(message)
 }
 
 test "a wrong command line is refused before any probe" {
@@ -353,18 +414,6 @@ test "a bad row is refused before any probe" {
   })
 }
 
-test "good rows are accepted, and get as far as the probe program" {
-  with_tool(() => {
-    Exec.only_scripts = true
-    settings = each(
-      "--fall 3 --rise 5 fiber lte",
-      "--fall lte=100 --fall 1 --rise vlan=7=2 --rise 100 fiber lte vlan=7",
-      "--fall 2 --fall 3 --rise lte=2 --rise lte=4 fiber lte",
-    )
-    expect_refused("{numbers} {settings}", "didn't start: no such file or folder")
-  })
-}
-
 test "a standby that isn't listed, or leaves no ordinary link, is refused before any probe" {
   with_tool(() => {
     expect_refused("{numbers} --standby dsl fiber lte", "--standby names a link that isn't listed")
@@ -377,18 +426,6 @@ test "a standby that isn't listed, or leaves no ordinary link, is refused before
     }
 
     expect Exec.calls.is_empty()
-  })
-}
-
-test "good standbys are accepted, and get as far as the probe program" {
-  with_tool(() => {
-    Exec.only_scripts = true
-    settings = each(
-      "--standby lte fiber lte",
-      "--standby lte --standby sat --fall 3 --rise lte=5 lte fiber sat",
-      "--standby vlan=7 --standby vlan=7 fiber vlan=7",
-    )
-    expect_refused("{numbers} {settings}", "didn't start: no such file or folder")
   })
 }
 
@@ -405,24 +442,6 @@ test "a link that would need more than 64 probes at once is refused before any p
   })
 }
 
-test "a need of up to 64 is accepted, and gets as far as the probe program" {
-  with_tool(() => {
-    Exec.only_scripts = true
-    settings = each(
-      "--interval 100ms --timeout 6399ms fiber",
-      "--interval 32ms fiber",
-      "--interval 100ms --timeout 5s fiber lte",
-    )
-    expect_refused("{numbers} {settings}", "didn't start: no such file or folder")
-  })
-}
-
-// Lists that many links, as aa, ab and so on.
-fn many_links(count: Size) -> Text {
-  letters = "abcdefghijklmnopqrstuvwxyz".char_list()
-  List.filled_by(count, i => "{letters[i / 26]}{letters[i % 26]}").join(" ")
-}
-
 test "more than 250 links are refused before any probe, standbys included" {
   with_tool(() => {
     Exec.only_scripts = true
@@ -434,15 +453,6 @@ test "more than 250 links are refused before any probe, standbys included" {
     )
     expect_refused("{numbers} {settings}", "at most 250 links")
     expect Exec.calls.is_empty()
-  })
-}
-
-test "250 links are accepted, and get as far as the probe program" {
-  with_tool(() => {
-    Exec.only_scripts = true
-    settings =
-      each(many_links(250), "--standby lte --standby lte --fall lte=3 {many_links(249)} lte")
-    expect_refused("{numbers} {settings}", "didn't start: no such file or folder")
   })
 }
 
@@ -461,28 +471,6 @@ test "inherited files count against the limit, and the runtime's own aren't coun
     )
     expect Exec.calls.is_empty()
   })
-}
-
-// By their numbers in capabilities(7), where 12 is CAP_NET_ADMIN and 13 is CAP_NET_RAW.
-type Capability = Int where 0 <= it <= 63
-
-fn mask(held: [Capability]) -> Text {
-  var bits: u64 = 0
-  for number in held { bits |= u64(1) << number }
-  bits.hex(16)
-}
-
-// The program's name comes first, and needn't be UTF-8.
-fn write_status(ambient: [Capability], others: [Capability]) {
-  var status = concat(["Name:\tCapAmb:\t3000", [0xc3], "\n"])
-  for set in ["Inh", "Prm", "Eff", "Bnd"] { status.extend("Cap{set}:\t{mask(ambient + others)}\n") }
-  status.extend("CapAmb:\t{mask(ambient)}\nNoNewPrivs:\t0\n")
-  scenarios.write_file("/proc/self/status", status)
-}
-
-fn expect_started(tool: HostProcess) {
-  wait(1s)
-  expect heard(tool) == ["use fiber answering"] and tool.stderr() == ""
 }
 
 test "it refuses to start exactly when a network capability is ambient, and names it" (
