@@ -348,8 +348,9 @@ test "it stops if nobody can hear its announcements" {
 
 // Starting, and refusing to.
 
-test "good rows and standbys, a need of up to 64 and up to 250 links are accepted" {
+test "good numbers, rows and standbys, a need of up to 64 and up to 250 links are accepted" {
   settings = each(
+    "--suppress 2 --reuse 1 --penalty 1 fiber",
     "--fall 3 --rise 5 fiber lte",
     "--fall lte=100 --fall 1 --rise vlan=7=2 --rise 100 fiber lte vlan=7",
     "--fall 2 --fall 3 --rise lte=2 --rise lte=4 fiber lte",
@@ -386,6 +387,7 @@ test "a wrong command line is refused before any probe" {
     expect_refused(numbers, "LINK")
     expect_refused("{numbers} a b a", "a link is listed twice")
     expect_refused("{numbers} +a", "one word")
+    expect_refused("{numbers} 'fiber lte'", "one word")
     expect_refused("--suppress 2 --reuse 1 a", "--half-life is needed")
     expect_refused("{numbers} --reuse 1500 a", "--reuse has to be below --suppress")
     expect_refused("{numbers} --reuse 0 a", "at least 1")
@@ -402,6 +404,7 @@ test "a bad row is refused before any probe" {
   with_tool(() => {
     bad_number = "has to be a whole number from 1 to 100"
     expect_refused("{numbers} --fall 0 fiber lte", "--fall {bad_number}")
+    expect_refused("{numbers} --fall 0 --fall 3 fiber", "--fall {bad_number}")
     expect_refused("{numbers} --rise lte=101 fiber lte", "--rise {bad_number}")
     expect_refused("{numbers} --rise lte= fiber lte", "--rise {bad_number}")
     expect_refused("{numbers} --rise 3 --fall 2.5 fiber lte", "--fall {bad_number}")
@@ -506,6 +509,33 @@ test "it starts if it can't tell whether a capability is ambient" {
 
     play("fiber", answers)
     expect_started(start("fiber"))
+  })
+}
+
+test "of several reasons to refuse, the first is given" {
+  faults: List<(Text, Text)> = [
+    ("--reuse 1500", "--reuse has to be below --suppress"),
+    (many_links(251), "at most 250 links"),
+    ("aa", "a link is listed twice"),
+    ("--standby dsl", "--standby names a link that isn't listed"),
+    (many_links(32).words().map(link => "--standby {link}").join(" "), "one ordinary link"),
+    ("--fall 0", "--fall has to be"),
+    ("--rise 0", "--rise has to be"),
+    ("--timeout 1h", "--timeout has to be less than"),
+  ]
+  with_tool(() => {
+    // These links need more open files than there are.
+    settings = "{numbers} --interval 32ms --timeout 2020ms {many_links(32)}"
+    expect_refused(settings, "would do")
+    write_status([13], [])
+    expect_refused(settings, "CAP_NET_RAW")
+
+    // Each fault that's added goes before all those that are there already.
+    var arguments = copy settings
+    for (fault, message) in reverse faults {
+      arguments.add(" {fault}")
+      expect_refused(arguments, message)
+    }
   })
 }
 
