@@ -156,8 +156,8 @@ fn main() -> u8 {
     limit
   }
 
-  room = probe_program.room_per_link(limit, inherited, options.links.size, need) else {
-    enough = probe_program.files_needed(inherited, options.links.size, need)
+  room = open_files.room_per_link(limit, inherited, options.links.size, need) else {
+    enough = open_files.files_needed(inherited, options.links.size, need)
     return io.report(
       2,
       "flapdamp: the limit on open files is too low, and `ulimit -n {enough}` would do",

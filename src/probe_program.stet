@@ -4,44 +4,6 @@ import exec
 import net
 import tasks
 import ./probing { Prober }
-import ./running { Room }
-
-// Measured: a probe holds three open files, and one more as it starts. The rest of the program
-// holds up to 14 of its own.
-const files_per_probe = 4
-const own_files = 14
-const min_reserved_files = 16
-
-fn reserved_files(inherited: Size) -> Int { max(own_files + inherited, min_reserved_files) }
-
-// The lowest limit on open files that lets every link have `need` probes at once.
-pub fn files_needed(inherited: Size, link_count: Size, need: Room) -> Int {
-  claim every limit: Int {
-    (limit >= result) == fits(limit, inherited, link_count, need)
-  }
-
-  reserved_files(inherited) + files_per_probe * link_count * need
-}
-
-// Shares the free files out equally, so that links that hang can't use up another link's. Returns
-// none if there are too few.
-pub fn room_per_link(limit: Size, inherited: Size, link_count: Size, need: Room) -> Room? {
-  require link_count > 0
-
-  // There are files for all the probes, even if every link hangs.
-  claim if result is some(room) { need <= room and fits(limit, inherited, link_count, room) }
-
-  // It's only refused if the links' needs don't fit.
-  claim (result is none) == not fits(limit, inherited, link_count, need)
-
-  room = (limit - reserved_files(inherited)) / files_per_probe / link_count
-  if room < need { none } else { room }
-}
-
-spec fn fits(limit: Int, inherited: Size, link_count: Size, probes_per_link: Int) -> Bool {
-  left = limit - 4 * link_count * probes_per_link
-  left >= 16 and left >= 14 + inherited
-}
 
 pub data Pipe { read_end: net.ConnId, write_end: net.ConnId }
 

@@ -3,8 +3,8 @@ import ./board { Links }
 import ./fake_links { Counter, FakeLinks, Probes }
 import ./link { Link, Rows }
 import ./messages { Backlog, Messages }
+import ./open_files
 import ./penalty { Policy }
-import ./probe_program
 
 const policy = Policy { per_drop: 1000, half_life: 1m, suppress_above: 2000, reuse_below: 750 }
 const timing = Timing { interval: 1s, timeout: 2.5s, room: 16 }
@@ -111,21 +111,21 @@ table Trouble  | letter: Str {
 }
 
 type Troubles = List<Trouble> where 1 <= it.size <= 12
-type OpenFiles = Int where 28 <= it <= 120
+type FileLimit = Int where 28 <= it <= 120
 type Quarters = Int where 1 <= it <= 24
 
 test "however probes hang or resist a stop, they fit in the files and delay no other link" (
   first: Troubles,
   second: Troubles,
-  open_files: OpenFiles,
+  file_limit: FileLimit,
   quarters: Quarters,
 ) {
   timeout = 250ms * quarters
-  room = probe_program.room_per_link(open_files, 0, 3, need(1s, timeout)) else return
+  room = open_files.room_per_link(file_limit, 0, 3, need(1s, timeout)) else return
   names = [first, second].map(script => script.map(trouble => trouble.letter).join(""))
   pace = Timing { interval: 1s, timeout, room }
   expect statuses(names + ["ud".repeat(7)], 14, pace)[2] == "ud".repeat(7)
-  expect 16 + 4 * Probes.most_open() <= open_files
+  expect 16 + 4 * Probes.most_open() <= file_limit
 }
 
 test "a slow reply counts if nothing newer has come" { expect statuses(["U"], 3) == ["?uu"] }
