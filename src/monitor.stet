@@ -31,7 +31,8 @@ fn announce_changes<E>(names: [Text], policy: Policy, print: fn(Str) fails E) {
     stamp = time.format_ms(Clock.now())
     var lines = ""
     for change in announced.update(links, policy, now) {
-      lines.add("{stamp} {describe(change, names[change.link], links[change.link], policy, now)}\n")
+      (name, link) = (names[change.position], links[change.position])
+      lines.add("{stamp} {describe(change, name, link, policy, now)}\n")
     }
 
     if not lines.is_empty() { print(lines) }

@@ -6,7 +6,7 @@ import ./penalty { Policy }
 pub type Route = undecided | in_use | withdrawn
 
 pub data Change {
-  link: Int,
+  position: Int,
   route: Route,
   is_standing_by: Bool = false,  // whether it's withdrawn only for being a standby
 }
@@ -37,8 +37,8 @@ pub fn Routes.update(edit self, links: [Link], policy: Policy, now: MonotonicTim
 
   // The last link that answers is never withdrawn.
   claim every change in result {
-    if change.route is :withdrawn and answers(links[change.link]) {
-      any other in 0..links.size { other != change.link and answers(links[other]) }
+    if change.route is :withdrawn and answers(links[change.position]) {
+      any other in 0..links.size { other != change.position and answers(links[other]) }
     }
   }
 
@@ -66,50 +66,54 @@ pub fn Routes.update(edit self, links: [Link], policy: Policy, now: MonotonicTim
   claim every change in result {
     change.is_standing_by
       == (change.route is :withdrawn
-        and links[change.link].is_standby
-        and has_earned_use(change.link, old self, links[change.link], now))
+        and links[change.position].is_standby
+        and has_earned_use(change.position, old self, links[change.position], now))
   }
 
   // Every change is announced, and nothing else is.
   claim every i in 0..links.size {
     if @announced[i] != (old @announced)[i] {
-      any change in result { change.link == i }
+      any change in result { change.position == i }
     }
   }
 
   claim every change in result {
-    0 <= change.link < links.size
-      and change.route == @announced[change.link]
-      and change.route != (old @announced)[change.link]
+    0 <= change.position < links.size
+      and change.route == @announced[change.position]
+      and change.route != (old @announced)[change.position]
   }
 
   // Each is announced once. Links are put into use before any is withdrawn, so that whoever applies
   // the changes one by one isn't left without a route in between.
   claim every later in 0..result.size {
     every earlier in 0..later {
-      result[earlier].link != result[later].link
+      result[earlier].position != result[later].position
         and (result[earlier].route is :in_use or result[later].route is not :in_use)
     }
   }
 
   chosen = @choose(links, policy, now)
   var added = List<Change>(), removed = List<Change>()
-  for link, route in chosen {
-    invariant every change in added { change.link < link and change.route is :in_use }
-    invariant every change in removed { change.link < link and change.route is not :in_use }
-    invariant every change in removed { 0 <= change.link and chosen[change.link] is not :in_use }
+  for position, route in chosen {
+    invariant every change in added { change.position < position and change.route is :in_use }
+    invariant every change in removed { change.position < position and change.route is not :in_use }
+    invariant every change in removed {
+      0 <= change.position and chosen[change.position] is not :in_use
+    }
 
-    invariant every i in 0..link {
+    invariant every i in 0..position {
       if chosen[i] != @announced[i] {
-        added.any(change => change.link == i) or removed.any(change => change.link == i)
+        added.any(change => change.position == i) or removed.any(change => change.position == i)
       }
     }
 
-    if route == @announced[link] { continue }
+    if route == @announced[position] { continue }
     if route is :in_use {
-      added.push(Change { link, route })
+      added.push(Change { position, route })
     } else {
-      removed.push(Change { link, route, is_standing_by: @is_due(link, links[link], now) })
+      // A link that's due and isn't used can only be a standby that an ordinary link keeps out.
+      is_standing_by = @is_due(position, links[position], now)
+      removed.push(Change { position, route, is_standing_by })
     }
   }
 
@@ -152,15 +156,15 @@ fn Routes.choose(self, links: [Link], policy: Policy, now: MonotonicTime) -> Lis
     any i in 0..links.size { result[i] is :in_use }
   }
 
-  can_spare_standbys = @can_use_ordinary(links, now)
+  can_use_ordinary = @can_use_ordinary(links, now)
   is_used = List.filled_by(links.size, i => {
-    @is_due(i, links[i], now) and not (links[i].is_standby and can_spare_standbys)
+    @is_due(i, links[i], now) and not (links[i].is_standby and can_use_ordinary)
   })
 
   fallback = if is_used.has(true) {
     none
   } else {
-    steadiest_recovering(links, policy, now) else steadiest_suppressed(links, @announced)
+    first_recovering(links, policy, now) else steadiest_suppressed(links, @announced)
   }
 
   List.filled_by(links.size, i => {
@@ -174,8 +178,9 @@ fn Routes.choose(self, links: [Link], policy: Policy, now: MonotonicTime) -> Lis
   })
 }
 
-// Whether an ordinary link that isn't suppressed may be used. It isn't enough that one answers: a
-// recovering link isn't put into use while any link is healthy, even a standby.
+// Whether an ordinary link that isn't suppressed may be used, which keeps every standby out. It
+// isn't enough that one answers: a recovering link isn't put into use while any link is healthy,
+// even a standby.
 fn Routes.can_use_ordinary(self, links: [Link], now: MonotonicTime) -> Bool {
   must_rise = links.any(link => link.is_healthy(now))
   for i, link in links {
@@ -186,17 +191,18 @@ fn Routes.can_use_ordinary(self, links: [Link], now: MonotonicTime) -> Bool {
   false
 }
 
-// Whether a link, if it's ordinary, is to be used whatever the others do. A recovering link that's
-// in use and isn't suppressed stays in use until it falls.
+// Whether a link is due to be used on its own record: it's healthy, or is only recovering and
+// hasn't fallen since it was last announced as in use. An ordinary link that's due is always used.
+// A standby that's due is used unless an ordinary link can be.
 fn Routes.is_due(self, position: Int, link: Link, now: MonotonicTime) -> Bool {
   has_stayed = @announced[position] is :in_use and @drops[position] == link.drops
   link.is_healthy(now) or (link.is_only_recovering(now) and has_stayed)
 }
 
-// Of the links that are only recovering, returns the first that has the lowest penalty. Any
-// ordinary link goes before a standby.
-fn steadiest_recovering(links: [Link], policy: Policy, now: MonotonicTime) -> Int? {
-  claim is_first_recovering(result, links.size, links, policy, now)
+// Of the links that are only recovering, returns the one that goes first. That's an ordinary link
+// before a standby, then the steadiest, and then the one listed first.
+fn first_recovering(links: [Link], policy: Policy, now: MonotonicTime) -> Int? {
+  claim is_first_recovering(result, links, policy, now)
 
   var best: Int? = none
   for i, link in links {
@@ -330,17 +336,10 @@ spec fn may_be_used_early(
   }
 }
 
-// Whether `best` goes before the others that are only recovering, among the first `count` links.
-spec fn is_first_recovering(
-  best: Int?,
-  count: Int,
-  links: [Link],
-  policy: Policy,
-  now: MonotonicTime,
-) -> Bool {
-  if count > links.size { return false }
-  first = best else return every i in 0..count { not links[i].is_only_recovering(now) }
-  0 <= first < count and links[first].is_only_recovering(now) and every i in 0..count {
+// Whether `best` goes before the others that are only recovering, or is none because no link is.
+spec fn is_first_recovering(best: Int?, links: [Link], policy: Policy, now: MonotonicTime) -> Bool {
+  first = best else return every i in 0..links.size { not links[i].is_only_recovering(now) }
+  0 <= first < links.size and links[first].is_only_recovering(now) and every i in 0..links.size {
     if links[i].is_only_recovering(now) { not goes_before(i, first, links, policy, now) }
   }
 }

@@ -122,7 +122,7 @@ test "a link that fell and answered again between two updates has to rise" {
   var routes = Routes.new(2)
   _ = routes.update([flapped(0, now), recovering(0, now)], policy, now)
   expect routes.update([flapped(0, now), recovering(1, now)], policy, now)
-    == [Change { link: 1, route: :withdrawn }]
+    == [Change { position: 1, route: :withdrawn }]
 }
 
 test "if that link is the last resort, it stays in use from then on" {
@@ -131,7 +131,7 @@ test "if that link is the last resort, it stays in use from then on" {
   _ = routes.update([flapped(0, now, false), recovering(0, now)], policy, now)
   expect routes.update([flapped(0, now, false), recovering(1, now)], policy, now) == []
   expect routes.update([flapped(0, now), recovering(1, now)], policy, now)
-    == [Change { link: 0, route: :in_use }]
+    == [Change { position: 0, route: :in_use }]
 }
 
 test "a standby stays out while an ordinary link can be used, even a less steady one" {
@@ -200,7 +200,7 @@ test "a link's first result is announced, and after that only changes are" {
 
   links = [flapped(0, now, false), flapped(0, now)]
   expect routes.update(links, policy, now)
-    == [Change { link: 1, route: :in_use }, Change { link: 0, route: :withdrawn }]
+    == [Change { position: 1, route: :in_use }, Change { position: 0, route: :withdrawn }]
   expect routes.update(links, policy, now + 1h) == []
 }
 
@@ -211,8 +211,8 @@ test "a link that was brought back leaves once another has cooled, and returns w
 
   links = [flapped(6, now), flapped(3, now)]
   expect routes.update(links, policy, now + 150s)
-    == [Change { link: 1, route: :in_use }, Change { link: 0, route: :withdrawn }]
-  expect routes.update(links, policy, now + 181s) == [Change { link: 0, route: :in_use }]
+    == [Change { position: 1, route: :in_use }, Change { position: 0, route: :withdrawn }]
+  expect routes.update(links, policy, now + 181s) == [Change { position: 0, route: :in_use }]
 }
 
 test "the next release is the soonest one that hasn't happened" {
