@@ -14,7 +14,7 @@ pub shared port Board = Links {
   is_admitted,
   end_probe,
   record,
-  newest_result,
+  newest_with_result,
   read_links,
   has_news,
 }
@@ -31,25 +31,25 @@ pub fn Links.new(links: [Link], policy: Policy, room: Room) -> Links {
   Links { policy, links, running: List.filled(links.size, Running.new(room)) }
 }
 
-// Returns the number for a new round of probes.
+// A round is one probe of each link. Returns the number that those probes share, counting from 1.
 fn Links.begin_round(edit self) -> Int {
   @rounds += 1
   @rounds
 }
 
 // Returns false if the probe is to be skipped.
-fn Links.begin_probe(edit self, position: Int, probe: Int) -> Bool {
-  if not @running[position].begin(probe) { return false }
-  @links[position].begin_probe(probe)
+fn Links.begin_probe(edit self, position: Int, number: Int) -> Bool {
+  if not @running[position].begin(number) { return false }
+  @links[position].begin_probe(number)
   true
 }
 
-fn Links.is_admitted(self, position: Int, probe: Int) -> Bool {
-  @running[position].admitted.has(probe)
+fn Links.is_admitted(self, position: Int, number: Int) -> Bool {
+  @running[position].admitted.has(number)
 }
 
-fn Links.end_probe(edit self, position: Int, probe: Int) {
-  @running[position].end(probe)
+fn Links.end_probe(edit self, position: Int, number: Int) {
+  @running[position].end(number)
   probes_changed.derive(position).wake_all()
 }
 
@@ -63,7 +63,7 @@ fn Links.record(edit self, position: Int, verdict: Verdict, now: MonotonicTime) 
   }
 }
 
-fn Links.newest_result(self, position: Int) -> Int { @links[position].newest_probe }
+fn Links.newest_with_result(self, position: Int) -> Int { @links[position].newest_with_result }
 
 fn Links.read_links(edit self) -> List<Link> {
   @is_unread = false
@@ -78,6 +78,6 @@ pub fn wait_for_news(timeout: Duration) {
 }
 
 // Waits until the link has the files for this probe. Returns false if the task is canceled first.
-pub fn wait_for_room(position: Int, probe: Int) -> Bool {
-  probes_changed.derive(position).wait_until(forever, () => Board.is_admitted(position, probe))
+pub fn wait_for_room(position: Int, number: Int) -> Bool {
+  probes_changed.derive(position).wait_until(forever, () => Board.is_admitted(position, number))
 }

@@ -69,7 +69,7 @@ pub FakeLinks is Prober {
     if sim.should_fail("probe") { return :not_made("no more processes") }
     reply: Prober.probe = match Probes.next(name) {
       :answers => :answered
-      :refuses => :no_answer
+      :refuses => :failed
       :breaks => :not_made("no more processes")
       :hangs => {
         Probes.add_hanging(1)
@@ -78,7 +78,7 @@ pub FakeLinks is Prober {
         :canceled
       }
       :answers_slowly => if tasks.sleep(2.25s) is :woke { :answered } else { :canceled }
-      :fails_slowly => if tasks.sleep(2.25s) is :woke { :no_answer } else { :canceled }
+      :fails_slowly => if tasks.sleep(2.25s) is :woke { :failed } else { :canceled }
       :answers_after(delay) => {
         _ = tasks.uncanceled(forever, () => tasks.sleep(delay))
         :answered
@@ -89,7 +89,7 @@ pub FakeLinks is Prober {
       }
       :fails_after(delay) => {
         _ = tasks.uncanceled(forever, () => tasks.sleep(delay))
-        :no_answer
+        :failed
       }
     }
 

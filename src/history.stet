@@ -4,13 +4,15 @@
 pub type RowLength = Int where 1 <= it <= 100
 
 pub type State = running | answered | failed
+
+// A link's probes are numbered in the order that they start.
 pub data Probe { number: Int, state: State }
 
 // A probe that couldn't be made says nothing about its link, and is passed over.
 pub type Outcome = answered | failed | passed_over
 
 // How a probe ended. Probes may end in any order.
-pub data Verdict { probe: Int, outcome: Outcome }
+pub data Verdict { number: Int, outcome: Outcome }
 
 pub type History { pub readonly probes: List<Probe> = [] }
 
@@ -50,7 +52,7 @@ pub fn History.begin(edit self, number: Int, longest_row: RowLength) {
 pub fn History.end(edit self, verdict: Verdict) {
   claim is_after_end(@probes, old @probes, verdict)
 
-  at = @probes.find(Probe { number: verdict.probe, state: :running }) else return
+  at = @probes.find(Probe { number: verdict.number, state: :running }) else return
   match verdict.outcome {
     :answered => @probes[at].state = :answered
     :failed => @probes[at].state = :failed
@@ -80,7 +82,7 @@ pub fn History.has_row(self, state: State, length: RowLength) -> Bool {
   false
 }
 
-// The ticket's rule for a row that counts.
+// A row counts if its probes all had this result, with no gap, and no later one had the opposite.
 pub spec fn shows_row(probes: [Probe], state: State, length: Int) -> Bool {
   any start in 0..probes.size { is_row(probes, start, state, length) }
 }
@@ -101,7 +103,7 @@ spec fn is_enough_of(kept: [Probe], all: [Probe], longest_row: Int) -> Bool {
 
 // A verdict fills its own probe's gap or closes it, and changes nothing if there's none.
 pub spec fn is_after_end(after: [Probe], before: [Probe], verdict: Verdict) -> Bool {
-  number = verdict.probe
+  number = verdict.number
   at = before.find(Probe { number, state: :running }) else return after == before
   match verdict.outcome {
     :answered => after == before[..at] + [Probe { number, state: :answered }] + before[at + 1..]

@@ -3,11 +3,11 @@
 fn played(letters: Str) -> History {
   var history = History.new()
   for number in 0..letters.size { history.begin(number, 3) }
-  for probe, letter in letters.bytes {
+  for number, letter in letters.bytes {
     match letter {
-      'A' => history.end(Verdict { probe, outcome: :answered })
-      'F' => history.end(Verdict { probe, outcome: :failed })
-      '-' => history.end(Verdict { probe, outcome: :passed_over })
+      'A' => history.end(Verdict { number, outcome: :answered })
+      'F' => history.end(Verdict { number, outcome: :failed })
+      '-' => history.end(Verdict { number, outcome: :passed_over })
       else => {}
     }
   }
@@ -32,7 +32,7 @@ test has_three_failures {
 test "a late result completes or breaks a row" {
   outcome = each(Outcome.all)
   var history = played("AF.FF")
-  history.end(Verdict { probe: 2, outcome })
+  history.end(Verdict { number: 2, outcome })
   expect history.has_row(:failed, 3) == (outcome is not :answered)
 }
 
@@ -43,19 +43,19 @@ test "a row of replies counts only if no later probe has failed" {
 
 test "only a probe's first verdict counts" {
   var history = played("FFF")
-  history.end(Verdict { probe: 2, outcome: each(Outcome.all) })
+  history.end(Verdict { number: 2, outcome: each(Outcome.all) })
   expect history == played("FFF")
 }
 
 test "the longest row is remembered across a gap, and a long run takes no more memory" {
   var history = History.new()
-  for probe in 1..=1000 {
-    history.begin(probe, 100)
-    outcome: Outcome = if probe <= 850 { :answered } else { :failed }
-    if probe != 950 { history.end(Verdict { probe, outcome }) }
+  for number in 1..=1000 {
+    history.begin(number, 100)
+    outcome: Outcome = if number <= 850 { :answered } else { :failed }
+    if number != 950 { history.end(Verdict { number, outcome }) }
   }
 
   expect history.probes.size == 151 and not history.has_row(:failed, 100)
-  history.end(Verdict { probe: 950, outcome: :failed })
+  history.end(Verdict { number: 950, outcome: :failed })
   expect history.has_row(:failed, 100) and history.probes.count(p => p.state is :failed) == 150
 }

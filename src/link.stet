@@ -12,8 +12,8 @@ pub type Link {
   pub readonly rows: Rows,
   pub readonly is_standby: Bool,  // Only the routes go by this. Any other link is called ordinary.
   pub readonly status: Status = :unknown,
-  // The latest probe that has a result. They're numbered from 1 in the order that they start.
-  pub readonly newest_probe: Int = 0,
+  // The number of the latest probe that has a result, or 0 if none has.
+  pub readonly newest_with_result: Int = 0,
   pub readonly drops: Int = 0,
   pub readonly penalty: Penalty = Penalty.new(),
   pub readonly history: History = History.new(),
@@ -25,17 +25,17 @@ pub type Link {
 
 pub fn Link.new(rows: Rows = Rows {}, is_standby: Bool = false) -> Link {
   claim result.rows == rows and result.is_standby == is_standby
-  claim result.status is :unknown and result.newest_probe == 0
+  claim result.status is :unknown and result.newest_with_result == 0
   claim result.penalty.suppressed_until is none and result.penalty.points_at_last_drop == 0.0
 
   Link { rows, is_standby }
 }
 
 // Every probe that's begun has to get a verdict, or it leaves a gap in the rows forever.
-pub fn Link.begin_probe(edit self, probe: Int) {
+pub fn Link.begin_probe(edit self, number: Int) {
   claim identical(self, Link { ..old self, history: @history })
 
-  @history.begin(probe, max(@rows.fall, @rows.rise))
+  @history.begin(number, max(@rows.fall, @rows.rise))
 }
 
 pub fn Link.record(edit self, verdict: Verdict, policy: Policy, now: MonotonicTime) {
@@ -53,17 +53,17 @@ pub fn Link.record(edit self, verdict: Verdict, policy: Policy, now: MonotonicTi
 
   // A late result never overrides a newer one.
   claim if verdict.outcome is :answered
-      and history.is_overtaken(old @history.probes, verdict.probe, :failed) {
+      and history.is_overtaken(old @history.probes, verdict.number, :failed) {
     @status == old @status
   }
 
   claim if verdict.outcome is :failed
-      and history.is_overtaken(old @history.probes, verdict.probe, :answered) {
+      and history.is_overtaken(old @history.probes, verdict.number, :answered) {
     @status == old @status
   }
 
   // Nor does a probe's second verdict change anything.
-  claim if not (old @history.probes).has(Probe { number: verdict.probe, state: :running }) {
+  claim if not (old @history.probes).has(Probe { number: verdict.number, state: :running }) {
     @status == old @status
   }
 
@@ -81,7 +81,10 @@ pub fn Link.record(edit self, verdict: Verdict, policy: Policy, now: MonotonicTi
 
   was_answering = @answers()
   @history.end(verdict)
-  if verdict.outcome is not :passed_over { @newest_probe = max(@newest_probe, verdict.probe) }
+  if verdict.outcome is not :passed_over {
+    @newest_with_result = max(@newest_with_result, verdict.number)
+  }
+
   if @history.has_row(:failed, @rows.fall) {
     if was_answering {
       @drops += 1
@@ -120,7 +123,7 @@ pub proof fn later_probe_decides(
   now: MonotonicTime,
 ) {
   require link.rows.fall == 1 and later.outcome is not :passed_over
-  require history.starts_in_order(link.history.probes, earlier.probe, later.probe)
+  require history.starts_in_order(link.history.probes, earlier.number, later.number)
   claim after_both(link, earlier, later, policy, now).answers() == (later.outcome is :answered)
   claim after_both(link, later, earlier, policy, now).answers() == (later.outcome is :answered)
 }

@@ -7,9 +7,10 @@ const policy = Policy { per_drop: 1000, half_life: 1m, suppress_above: 2000, reu
 fn outcome(verdicts: [(Int, Bool)], rows: Rows = Rows {}) -> (Status, F64) {
   now = Clock.monotonic()
   var link = Link.new(rows)
-  for probe in 1..=10 { link.begin_probe(probe) }
-  for (probe, answered) in verdicts {
-    link.record(Verdict { probe, outcome: if answered { :answered } else { :failed } }, policy, now)
+  for number in 1..=10 { link.begin_probe(number) }
+  for (number, answered) in verdicts {
+    ending: Outcome = if answered { :answered } else { :failed }
+    link.record(Verdict { number, outcome: ending }, policy, now)
   }
 
   (link.status, link.penalty.points(policy, now))
@@ -83,13 +84,14 @@ test "a late reply counts toward a recovery only if no later probe has failed" {
   expect outcome(gapped + [(7, false), (4, true)], wary) == (:recovering, 1000.0)
 }
 
-// The ticket's rules, on a letter for every probe that has started: A, F, a dot while it's running,
-// and a dash if it was passed over. It forgets nothing, and shares no code with the program.
+// README.md's rules for rows, on a letter for every probe that has started: A, F, a dot while it's
+// running, and a dash if it was passed over. It forgets nothing, and shares no code with the
+// program.
 data Model { rows: Rows, letters: List<u8> = [], status: Status = :unknown, drops: Int = 0 }
 
-fn Model.end(edit self, probe: Int, outcome: Outcome) {
-  if @letters[probe] != '.' { return }
-  @letters[probe] = match outcome {
+fn Model.end(edit self, number: Int, outcome: Outcome) {
+  if @letters[number] != '.' { return }
+  @letters[number] = match outcome {
     :answered => 'A'
     :failed => 'F'
     :passed_over => '-'
@@ -127,12 +129,12 @@ fn expect_as_modeled(bursts: [Burst], rows: Rows, scale: Int) {
       model.letters.push('.')
     }
 
-    for probe in max(step - 8, 0)..min(step + 1, probes.size) {
-      overdue = step - probe - probes[probe].delay
+    for number in max(step - 8, 0)..min(step + 1, probes.size) {
+      overdue = step - number - probes[number].delay
       if overdue is not 0 | 1 { continue }
-      outcome = if overdue == 0 { probes[probe].outcome } else { Outcome.all[step % 3] }
-      link.record(Verdict { probe, outcome }, policy, now)
-      model.end(probe, outcome)
+      outcome = if overdue == 0 { probes[number].outcome } else { Outcome.all[step % 3] }
+      link.record(Verdict { number, outcome }, policy, now)
+      model.end(number, outcome)
       expect link.status == model.status
       expect link.penalty.points(policy, now) == 1000.0 * F64(model.drops)
     }

@@ -43,7 +43,7 @@ pub ProbeProgram is Prober {
 
     match exec.wait_for_end(child) {
       :exited(0) => :answered
-      :exited(_) | :killed(_) => :no_answer
+      :exited(_) | :killed(_) => :failed
       :timed_out => {
         kill(child)
         :canceled

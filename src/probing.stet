@@ -12,7 +12,7 @@ const timer_precision = 1ms
 
 // Tries one link. It may take any time, and is canceled when the answer is no longer wanted.
 pub port Prober {
-  probe(name: Str) within forever -> answered | no_answer | not_made(LogLine)
+  probe(name: Str) within forever -> answered | failed | not_made(LogLine)
 }
 
 pub data Timing { interval: Period, timeout: Period, room: Room }
@@ -36,41 +36,41 @@ CannotProbe is Shown {
 // setup is probably wrong, unless a later one has a result by then. Any other is only logged, and
 // the next round tries again.
 pub fn run(names: [Text], timing: Timing) {
-  first_round = Board.begin_round()
+  first_number = Board.begin_round()
   _ = tasks.all(
     () => tasks.each_index(names.size, i => {
-      probe(i, names[i], first_round, timing.timeout) catch e {
-        if Board.newest_result(i) <= first_round { fail e }
+      probe(i, names[i], first_number, timing.timeout) catch e {
+        if Board.newest_with_result(i) <= first_number { fail e }
         messages.log("{e}")
       }
     }),
     () => tasks.workers(
       max_tasks: tasks.unlimited,
       () => if tasks.sleep(timing.interval) is :woke { :ok(Board.begin_round()) } else { :done },
-      round => tasks.each_index(names.size, i => {
-        probe(i, names[i], round, timing.timeout) catch e { messages.log("{e}") }
+      number => tasks.each_index(names.size, i => {
+        probe(i, names[i], number, timing.timeout) catch e { messages.log("{e}") }
       }),
     ),
   )
 }
 
-fn probe(position: Int, name: Str, round: Int, timeout: Duration) {
-  if not Board.begin_probe(position, round) { return }
-  if not board.wait_for_room(position, round) {
-    Board.end_probe(position, round)
+fn probe(position: Int, name: Str, number: Int, timeout: Duration) {
+  if not Board.begin_probe(position, number) { return }
+  if not board.wait_for_room(position, number) {
+    Board.end_probe(position, number)
     return
   }
 
-  (reply, _) = tasks.race(() => Prober.probe(name), () => time_out(position, round, timeout))
-  Board.end_probe(position, round)
+  (reply, _) = tasks.race(() => Prober.probe(name), () => time_out(position, number, timeout))
+  Board.end_probe(position, number)
 
   // A probe that was cut short by a shutdown says nothing about its link.
   if tasks.is_canceled() { return }
 
   // If it has timed out, that's recorded already, and this changes nothing.
-  record(position, round, match reply {
+  record(position, number, match reply {
     :answered => :answered
-    :no_answer => :failed
+    :failed => :failed
     :not_made(_) | :malformed | :timed_out | :canceled => :passed_over
   })
 
@@ -80,8 +80,8 @@ fn probe(position: Int, name: Str, round: Int, timeout: Duration) {
 
 // Returns when the probe should be stopped. It records a timeout itself, so a probe that's slow to
 // stop can't hold that up.
-fn time_out(position: Int, round: Int, timeout: Duration) {
-  if wait_out(timeout) and not tasks.is_canceled() { record(position, round, :failed) }
+fn time_out(position: Int, number: Int, timeout: Duration) {
+  if wait_out(timeout) and not tasks.is_canceled() { record(position, number, :failed) }
 }
 
 // Waits until a probe has had its time. Returns false if the task is canceled first.
@@ -105,6 +105,6 @@ fn wait_out(timeout: Duration) -> Bool {
   grace <= 0s or tasks.sleep(grace) is :woke
 }
 
-fn record(position: Int, round: Int, outcome: Outcome) {
-  Board.record(position, Verdict { probe: round, outcome }, Clock.monotonic())
+fn record(position: Int, number: Int, outcome: Outcome) {
+  Board.record(position, Verdict { number, outcome }, Clock.monotonic())
 }

@@ -5,9 +5,9 @@ import ./penalty { Policy }
 const policy = Policy { per_drop: 1000, half_life: 1m, suppress_above: 2000, reuse_below: 750 }
 
 fn Link.probe(edit self, answers: Bool, at: MonotonicTime) {
-  probe = @newest_probe + 1
-  @begin_probe(probe)
-  @record(Verdict { probe, outcome: if answers { :answered } else { :failed } }, policy, at)
+  number = @newest_with_result + 1
+  @begin_probe(number)
+  @record(Verdict { number, outcome: if answers { :answered } else { :failed } }, policy, at)
 }
 
 // A link that dropped this many times at one instant. Three drops suppress it for two minutes.
@@ -19,7 +19,7 @@ fn flapped(
   is_standby: Bool = false,
 ) -> Link {
   var link = Link.new(rows, is_standby)
-  for probe in 1..=drops * 2 { link.probe(probe % 2 == 1, at) }
+  for number in 1..=drops * 2 { link.probe(number % 2 == 1, at) }
   link.probe(answers, at)
   link
 }

@@ -1,6 +1,6 @@
 test "a full link has one probe wait for the next to end, and skips the rest" {
   var running = Running.new(2)
-  for probe in 1..=5 { expect running.begin(probe) == (probe <= 3) }
+  for number in 1..=5 { expect running.begin(number) == (number <= 3) }
   expect running.admitted == [1, 2] and running.waiting == 3
   running.end(2)
   expect running.admitted == [1, 3] and running.waiting is none
