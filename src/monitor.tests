@@ -1,10 +1,11 @@
+// Worked examples. Generated runs are compared with a model in modeled_runs.tests.
+//
 // A link's name is its script (see fake_links.tests). It's probed once a second, from 0s.
 import sim
 import ./fake_links { Counter, FakeLinks, Probes }
 import ./link { Rows }
 import ./messages { Backlog, Messages }
 import ./probing { Timing }
-import ./running
 
 // Two drops close together suppress a link, for about 13s.
 const policy = Policy { per_drop: 1000, half_life: 10s, suppress_above: 1500, reuse_below: 750 }
@@ -180,280 +181,6 @@ test "a slow reader hears that a standby fell, unless it has risen since" {
   (rise, reason) = each((30, "silent"), (3, "standby"))
   expect announcements(["su", "udu"], 1m, 10s, Rows { rise }, "udu")[1..]
     == ["10.0 use su answering penalty=0", "10.0 withdraw udu {reason} penalty=536"]
-}
-
-// This model follows the words of SPEC.md, README.md and NOTES.md, an eighth of a second at a time,
-// and shares no code with the program.
-const tick = 125ms
-
-// What a probe would find, and how many ticks after it starts. With the timeouts below, no two of a
-// link's probes end together, so the order of tasks can't matter.
-table Beat   | letter: Str | answers: Bool | ticks: Int {
-  up         | "u"         | true          | 0
-  down       | "d"         | false         | 0
-  hung       | "h"         | false         | 1000
-  slow_up    | "s"         | true          | 18
-  slow_down  | "f"         | false         | 18
-  late_up    | "U"         | true          | 12
-  late_down  | "D"         | false         | 12
-  after_time | "L"         | true          | 34
-}
-
-data Pace { timeout_ticks: Int, room: running.Room }
-
-const roomy = Pace { timeout_ticks: 22, room: 16 }
-const crowded = Pace { timeout_ticks: 46, room: 6 }  // There's room for just a link's need.
-
-data Beats { a: Beat, b: Beat, c: Beat }
-type Timeline = List<Beats> where it.size <= 40
-
-type Prompt = up | down
-data Prompts { a: Prompt, b: Prompt, c: Prompt }
-type PromptTimeline = List<Prompts> where it.size <= 40
-
-data ModelProbe { ends_at: Int, answers: Bool }
-
-data ModelLink {
-  rows: Rows,
-  is_standby: Bool,
-  probes: List<ModelProbe> = [],  // all that have started, oldest first
-  answers: Bool = false,
-  is_recovering: Bool = false,
-  has_fallen: Bool = false,
-  drop_ages: List<F64> = [],
-  is_suppressed: Bool = false,
-}
-
-// Each drop decays separately, so that a whole half-life is exact.
-fn ModelLink.points(self) -> F64 { @drop_ages.sum(age => 1000.0 * F64(0.5).pow(age / 10.0)) }
-
-fn ModelLink.begin_probe(edit self, beat: Beat, now: Int, pace: Pace) {
-  @probes.push(ModelProbe {
-    ends_at: now + min(beat.ticks, pace.timeout_ticks),
-    answers: beat.answers and beat.ticks < pace.timeout_ticks,
-  })
-}
-
-fn ModelLink.take_result(edit self, now: Int) {
-  if not @probes.any(probe => probe.ends_at == now) { return }
-  letters = @probes
-    .map(probe => {
-      if probe.ends_at > now { "." } else if probe.answers { "A" } else { "F" }
-    })
-    .join("")
-
-  since_reply = letters.cut_last('A').1 else letters
-  since_failure = letters.cut_last('F').1 else letters
-  if since_reply.contains("F".repeat(@rows.fall)) {
-    if @answers { @drop_ages.push(0.0) }
-    @answers = false
-    @has_fallen = true
-  }
-
-  if not @answers and since_failure.contains("A") {
-    @answers = true
-    @is_recovering = @has_fallen
-  }
-
-  if since_failure.contains("A".repeat(@rows.rise)) { @is_recovering = false }
-  if @points() > 1500.0 { @is_suppressed = true }
-}
-
-fn ModelLink.wait_a_tick(edit self) {
-  for edit age in @drop_ages { age += 0.125 }
-  if @points() < 750.0 { @is_suppressed = false }
-}
-
-type Standing = silent | suppressed | recovering | healthy
-
-fn ModelLink.standing(self) -> Standing {
-  if not @answers { return :silent }
-  if @is_suppressed { return :suppressed }
-  if @is_recovering { :recovering } else { :healthy }
-}
-
-// What was last compared: how each link stood, and whether it was in use.
-data Seen { standings: List<Standing>, in_use: List<Bool> }
-
-// Whether a link answers, and neither rule 4 nor rule 5 of NOTES.md keeps it out.
-fn is_available(model: [ModelLink], i: Int, has_stayed: Bool) -> Bool {
-  match model[i].standing() {
-    :silent => false
-    :healthy => true
-    :recovering => has_stayed or model.all(other => other.standing() is not :healthy)
-    :suppressed => model.all(other => {
-      not other.answers or (other.is_suppressed and model[i].points() <= other.points())
-    })
-  }
-}
-
-// `used_ordinary` says whether an ordinary link has been put into use since `before`.
-fn expect_allowed(model: [ModelLink], before: Seen, seen: Seen, used_ordinary: Bool) {
-  in_use = seen.in_use
-  var standings = copy seen.standings
-  links = [0, 1, 2]
-  var due = standings.map(standing => standing is :healthy)
-  for i in links {
-    if model[i].is_standby and used_ordinary { continue }
-    if standings[i] is :recovering and before.standings[i] is :recovering and before.in_use[i] {
-      due[i] = true
-    }
-  }
-
-  // If links change together, a recovering one may have been the last resort in between, and
-  // stayed.
-  early = links.filter(i => standings[i] is :recovering and in_use[i])
-  expect early.size <= 1
-  if links.count(i => standings[i] != before.standings[i]) > 1 {
-    for i in early { due[i] = true }
-  }
-
-  // While an ordinary link is available, it's as if the standbys were silent.
-  if links.any(i => not model[i].is_standby and is_available(model, i, due[i])) {
-    for i in links.filter(i => model[i].is_standby) {
-      standings[i] = :silent
-      due[i] = false
-    }
-  }
-
-  if due.has(true) or standings.all(standing => standing is :silent) {
-    expect in_use == due
-    return
-  }
-
-  expect in_use.count(is_used => is_used) == 1
-  chosen = in_use.find(true) else panic("one link is in use")
-  best: Standing = if standings.has(:recovering) { :recovering } else { :suppressed }
-  expect standings[chosen] == best
-  for rival in links.filter(i => standings[i] == best) {
-    expect model[chosen].points() <= model[rival].points()
-    if best is :recovering and rival < chosen {
-      expect model[chosen].points() < model[rival].points()
-    }
-  }
-}
-
-fn expect_as_modeled(
-  timeline: [Beats],
-  pace: Pace,
-  rows: [Rows] = [Rows {}, Rows {}, Rows {}],
-  standbys: [Bool] = [false, false, false],
-) {
-  // The quiet end gives the links time to cool.
-  beats = timeline + List.filled(40, timeline.last() else Beats { a: :up, b: :up, c: :up })
-  scripts = [beats.map(all => all.a), beats.map(all => all.b), beats.map(all => all.c)]
-
-  // Links with the same script need different names. The run ends before a digit is played.
-  names = List.filled_by(3, i => "{scripts[i].map(beat => beat.letter).join("")}{i}")
-
-  paced = Timing { interval: 1s, timeout: tick * pace.timeout_ticks, room: pace.room }
-
-  sim.set_max_delay(0ms)
-  start = Clock.monotonic()
-  var heard = List<(Duration, Int, Bool)>()
-  simulate(only: [], () => tasks.limit_waits(1s * beats.size - 100ms, () => {
-    run(names, List.filled_by(3, i => Link.new(rows[i], standbys[i])), policy, paced, text => {
-      for line in text.lines() {
-        [_, action, name, ..] = line.words().list() else panic("a line has five fields")
-        link = names.find_where(each => each == name) else panic("it names one of the links")
-        heard.push((Clock.monotonic() - start, link, action == "use"))
-      }
-    })
-  }))
-
-  var model = List.filled_by(3, i => ModelLink { rows: rows[i], is_standby: standbys[i] })
-  var before = Seen { standings: List.filled(3, Standing.silent), in_use: List.filled(3, false) }
-  for now in 0..beats.size * 8 - 1 {
-    // Probes begin and end at even ticks, and the routes are compared in between.
-    if now % 2 == 1 {
-      in_use = List.filled_by(3, i => {
-        heard.last_where(((at, link, _)) => at <= tick * now and link == i) is some((_, _, true))
-      })
-
-      seen = Seen { standings: model.map(link => link.standing()), in_use }
-      used_ordinary = heard.any(((at, link, is_use)) => {
-        is_use and not standbys[link] and tick * (now - 2) < at <= tick * now
-      })
-
-      expect_allowed(model, before, seen, used_ordinary)
-      before = seen
-    }
-
-    for i in 0..3 {
-      if now % 8 == 0 { model[i].begin_probe(scripts[i][now / 8], now, pace) }
-
-      model[i].take_result(now)
-      model[i].wait_a_tick()
-    }
-  }
-}
-
-test "links that flap together are routed as a model of the spec says" (timeline: PromptTimeline) {
-  expect_as_modeled(
-    timeline.map(all => Beats { a: as_beat(all.a), b: as_beat(all.b), c: as_beat(all.c) }),
-    roomy,
-  )
-}
-
-fn as_beat(prompt: Prompt) -> Beat {
-  if prompt is :up { :up } else { :down }
-}
-
-// Two quick drops suppress all three links, so what follows decides the last resort.
-const all_flap: List<Beats> =
-  [Beat.up, :down, :up, :down].map(beat => Beats { a: beat, b: beat, c: beat })
-
-test "hung probes and late replies are routed as the model says" (
-  timeline: Timeline,
-  has_flapped: Bool,
-) {
-  expect_as_modeled(if has_flapped { all_flap + timeline } else { timeline }, roomy)
-}
-
-// With this timeout, `after_time` would be in time, and could end together with a later probe.
-fn without_ties(beat: Beat) -> Beat {
-  if beat is :after_time { :hung } else { beat }
-}
-
-test "links with no room to spare are routed as the model says" (
-  timeline: Timeline,
-  has_flapped: Bool,
-) {
-  beats = timeline.map(all => Beats {
-    a: without_ties(all.a),
-    b: without_ties(all.b),
-    c: without_ties(all.c),
-  })
-
-  expect_as_modeled(if has_flapped { all_flap + beats } else { beats }, crowded)
-}
-
-type Short = Int where 1 <= it <= 4
-data ShortRows { fall: Short, rise: Short }
-
-// Every link falls twice, whatever its rows.
-const two_outages: List<Beats> = List.filled_by(10, i => all_flap[if i % 5 == 0 { 0 } else { 1 }])
-
-test "links with rows of their own are routed as the model says" (
-  timeline: Timeline,
-  lengths: [ShortRows; 3],
-  has_flapped: Bool,
-) {
-  rows = lengths.map(each => Rows { fall: each.fall, rise: each.rise })
-  expect_as_modeled(if has_flapped { two_outages + timeline } else { timeline }, roomy, rows)
-}
-
-type Standbys = [Bool; 3] where it.has(true) and it.has(false)
-
-test "standbys are routed as the model says" (
-  timeline: Timeline,
-  lengths: [ShortRows; 3],
-  standbys: Standbys,
-  has_flapped: Bool,
-) {
-  rows = lengths.map(each => Rows { fall: each.fall, rise: each.rise })
-  beats = if has_flapped { two_outages + timeline } else { timeline }
-  expect_as_modeled(beats, roomy, rows, standbys)
 }
 
 test "with lost and late replies, a dead link is never used and nothing is announced twice" {
